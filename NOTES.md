@@ -1,0 +1,17 @@
+# Notes
+
+## Open questions about the spec
+- **May a better grade stand in for the one that a leg requires?** Here it may not. A leg burns its own grade, and only that grade counts toward its reserve.
+- **Is there one reserve, or one for each leg?** Both: the file gives one for the voyage, and a leg may give its own.
+- **May a test come back at sea?** Here it may. The fuel is usable from the start of that day.
+- **What is fuel worth at the end of the voyage?** Nothing, so the plan that spends least is best. To arrive with more, raise the last leg's reserve.
+- **Can any tank hold any grade?** Here it can, once it's empty.
+
+## Rules that must always hold
+1. Different deliveries never share a tank: fuel goes only into an empty one, and never more than it holds.
+2. No fuel is burned before its test is due back.
+3. Each leg burns all that it needs, and only the grade that it requires.
+4. Usable fuel never falls below the reserve on any leg.
+5. Starting fuel plus purchases minus consumption equals final fuel, to the ton.
+6. The bill is right: fuel is bought only where it's sold, at its price, with one fee for each delivery.
+7. I'm never told that a plan is the cheapest, or that there's no plan, unless that's so.
