@@ -1,0 +1,73 @@
+// What the engineer supplies: the ship's tanks, the route, and what each port sells. Grades, tanks,
+// ports and offers are referred to by their positions in the Voyage's lists.
+
+// These limits are far beyond any ship. They keep the cost of every voyage within an Int.
+pub const max_tons = 100_000
+pub const max_days = 3_650
+
+pub type Tons = Int where 0 <= it <= max_tons
+pub type Days = Int where 0 <= it <= max_days
+pub type Money = Decimal(2)
+pub type Price = Money where 0 <= it <= 100_000_000
+
+// The fuel of one delivery. It may be burned from the start of the day `tested_on`.
+pub data Fuel { grade: Size, tested_on: Int }
+
+// `tons` and `fuel` are what the tank holds when the voyage starts.
+pub data Tank { name: Text, capacity: Tons, tons: Tons = 0, fuel: Fuel? = none }
+  where tons <= capacity, (tons == 0) == (fuel is none)
+
+// The ship calls at the start of `day`. The voyage starts on day 0.
+pub data Port { name: Text, day: Days }
+
+// A grade that's for sale at the port where the ship calls on `day`. The price is for one ton.
+pub data Offer { day: Days, grade: Size, price: Price, fee: Price, test_days: Days }
+
+pub data Leg { days: Days, grade: Size, tons: Tons, reserve: Tons } where days >= 1
+
+// What one day of a leg burns, and the reserve that has to be left.
+pub data SeaDay { grade: Size, tons: Tons, reserve: Tons }
+
+// The ports, offers and legs are in the order that the ship meets them.
+pub data Voyage {
+  grades: List<Text>,
+  tanks: List<Tank>,
+  ports: List<Port>,
+  offers: List<Offer>,
+  legs: List<Leg>,
+}
+
+pub fn Offer.fuel(self) -> Fuel { Fuel { grade: @grade, tested_on: @day + @test_days } }
+
+// Rounds up, so that the reserve also holds for a ship that burns fractions of a ton.
+fn Leg.burned_after(self, days: Days) -> Int { (@tons * days).ceil_div(@days) }
+
+// Spreads the leg's consumption evenly over its days, in whole tons.
+pub fn Leg.sea_days(self) -> List<SeaDay> {
+  claim result.size == @days and result.sum(day => day.tons) == @tons
+  claim every day in result { day.grade == @grade and day.reserve == @reserve }
+
+  var days = List<SeaDay>()
+  for day in 0..@days {
+    invariant days.sum(each => each.tons) == @burned_after(day)
+
+    tons = @burned_after(day + 1) - @burned_after(day)
+    days.push(SeaDay { grade: @grade, tons, reserve: @reserve })
+  }
+
+  days
+}
+
+pub fn Voyage.sea_days(self) -> List<SeaDay> {
+  claim result.size == @legs.sum(leg => leg.days)
+  claim result.sum(day => day.tons) == @legs.sum(leg => leg.tons)
+
+  var days = List<SeaDay>()
+  for leg in @legs { days.append(leg.sea_days()) }
+  days
+}
+
+test "a leg's tons are spread evenly, with the odd ones early" {
+  leg = Leg { days: 4, grade: 0, tons: 10, reserve: 0 }
+  expect leg.sea_days().map(day => day.tons) == [3, 2, 3, 2]
+}

@@ -1,0 +1,146 @@
+// Reads a voyage from the text that the engineer writes. README.md describes the format.
+import unicode
+import ./voyage {
+  Days, Fuel, Leg, Money, Offer, Port, Price, Tank, Tons, Voyage, max_days, max_tons,
+}
+
+// `line` counts from 1, and is none for a mistake in the file as a whole.
+pub data Mistake { line: Int?, message: Text }
+
+type BadLine { message: Text }
+
+// The voyage so far. `day` is the day that it has reached.
+type Reader { voyage: Voyage, reserve: Tons? = none, day: Days = 0 }
+
+pub fn parse(text: Str) -> Voyage {
+  var reader = Reader { voyage: Voyage { grades: [], tanks: [], ports: [], offers: [], legs: [] } }
+  for index, line in text.trim_prefix("\u{feff}").lines() {
+    (before_comment, _) = line.cut('#')
+    reader.read_line(before_comment.words().list()) catch e {
+      fail Mistake { line: index + 1, message: e.message }
+    }
+  }
+
+  if reader.missing_part() is some(message) { fail Mistake { line: none, message } }
+  reader.voyage
+}
+
+fn Reader.missing_part(self) -> Str? {
+  if @voyage.tanks.is_empty() { return "the ship has no tanks" }
+  if @voyage.legs.is_empty() { return "the voyage has no legs" }
+  if not @is_in_port() { return "the last leg has no port after it" }
+  none
+}
+
+fn Reader.is_in_port(self) -> Bool { @voyage.ports.last()?.day == @day }
+
+fn Reader.read_line(edit self, words: [Str]) {
+  keyword = words.first() else return
+  match keyword {
+    "reserve" => @read_reserve(words[1..])
+    "tank" => @read_tank(words[1..])
+    "port" => @read_port(words[1..])
+    "sells" => @read_offer(words[1..])
+    "leg" => @read_leg(words[1..])
+    else => fail bad("a line starts with reserve, tank, port, sells or leg, and not '{keyword}'")
+  }
+}
+
+fn Reader.read_reserve(edit self, words: [Str]) {
+  [tons, "t"] = words else fail bad("expected 'reserve TONS t'")
+  if @reserve is not none { fail bad("the reserve is given twice") }
+  if not @voyage.legs.is_empty() { fail bad("the reserve has to come before the legs") }
+  @reserve = read_tons(tons)
+}
+
+fn Reader.read_tank(edit self, words: [Str]) {
+  (name, size, held, fuel): (Str, Str, Str, Fuel?) = match words {
+    [name, size, "t"] => (name, size, "0", none)
+    [name, size, "t", "holds", held, "t", grade] => (name, size, held, @read_fuel(grade, "0"))
+    [name, size, "t", "holds", held, "t", grade, "test", days, "day" | "days"] =>
+      (name, size, held, @read_fuel(grade, days))
+    else => fail bad("expected 'tank NAME TONS t [holds TONS t GRADE [test DAYS days]]'")
+  }
+
+  capacity = read_tons(size)
+  tons = read_tons(held)
+  if capacity == 0 { fail bad("a tank's size is at least 1 t") }
+  if tons > capacity { fail bad("a tank of {capacity} t can't hold {tons} t") }
+  if @voyage.tanks.any(tank => is_same_name(tank.name, name)) {
+    fail bad("there's already a tank named '{name}'")
+  }
+
+  if @voyage.tanks.sum(tank => tank.capacity) + capacity > max_tons {
+    fail bad("the tanks add up to more than {max_tons} t")
+  }
+
+  @voyage.tanks.push(Tank { name, capacity, tons, fuel: if tons > 0 { fuel } else { none } })
+}
+
+fn Reader.read_fuel(edit self, grade: Str, test_days: Str) -> Fuel {
+  Fuel { grade: @read_grade(grade), tested_on: read_days(test_days) }
+}
+
+fn Reader.read_port(edit self, words: [Str]) {
+  if words.is_empty() { fail bad("expected 'port NAME'") }
+  if @is_in_port() { fail bad("two ports need a leg between them") }
+  @voyage.ports.push(Port { name: words.join(" "), day: @day })
+}
+
+fn Reader.read_offer(edit self, words: [Str]) {
+  [grade, "at", price, "fee", fee, "test", days, "day" | "days"] =
+    words else fail bad("expected 'sells GRADE at PRICE fee FEE test DAYS days'")
+  if not @is_in_port() { fail bad("'sells' belongs under a port") }
+  offer = Offer {
+    day: @day,
+    grade: @read_grade(grade),
+    price: read_price(price),
+    fee: read_price(fee),
+    test_days: read_days(days),
+  }
+
+  @voyage.offers.push(offer)
+}
+
+fn Reader.read_leg(edit self, words: [Str]) {
+  usage = "expected 'leg DAYS days burns TONS t GRADE [reserve TONS t]'"
+  [length, "day" | "days", "burns", tons, "t", grade, ..] = words else fail bad(usage)
+  reserve = match words[6..] {
+    [] => @reserve else fail bad("this leg has no reserve: put 'reserve TONS t' above the legs")
+    ["reserve", own, "t"] => read_tons(own)
+    else => fail bad(usage)
+  }
+
+  days = read_days(length)
+  if days == 0 { fail bad("a leg takes at least 1 day") }
+  if @voyage.ports.is_empty() { fail bad("the first leg has no port before it") }
+  @day = Days.of(@day + days) else fail bad("the voyage takes more than {max_days} days")
+  leg = Leg { days, grade: @read_grade(grade), tons: read_tons(tons), reserve }
+  @voyage.legs.push(leg)
+}
+
+// A grade keeps the spelling that it first had.
+fn Reader.read_grade(edit self, name: Str) -> Size {
+  if @voyage.grades.find_where(known => is_same_name(known, name)) is some(grade) { return grade }
+  @voyage.grades.push(name)
+  @voyage.grades.size - 1
+}
+
+fn is_same_name(a: Str, b: Str) -> Bool { unicode.name_key(a) == unicode.name_key(b) }
+
+fn read_tons(word: Str) -> Tons {
+  if word.to_int() is some(number) and Tons.of(number) is some(tons) { return tons }
+  fail bad("'{word}' isn't a whole number of tons from 0 to {max_tons}")
+}
+
+fn read_days(word: Str) -> Days {
+  if word.to_int() is some(number) and Days.of(number) is some(days) { return days }
+  fail bad("'{word}' isn't a whole number of days from 0 to {max_days}")
+}
+
+fn read_price(word: Str) -> Price {
+  if Money.read(word) is some(amount) and Price.of(amount) is some(price) { return price }
+  fail bad("'{word}' isn't an amount from 0 to 100000000 with at most two decimal places")
+}
+
+fn bad(message: Str) -> BadLine { BadLine { message } }

@@ -1,0 +1,86 @@
+const every_part = """
+  # A comment
+  reserve 50 t
+  tank 1P 600 t holds 420 t VLSFO
+  tank 1S 600 t holds 100 t MGO test 2 days
+  tank 2 300 t holds 0 t MGO
+
+  port Port Said  # Another
+    sells vlsfo at 585.50 fee 4000 test 1 day
+  leg 5 days burns 210 t VLSFO
+  leg 1 day burns 30 t MGO reserve 20 t
+  port Genoa
+  """
+
+test "every part of the format is read" {
+  expect parse(every_part) == Voyage {
+    grades: ["VLSFO", "MGO"],
+    tanks: [
+      Tank { name: "1P", capacity: 600, tons: 420, fuel: Fuel { grade: 0, tested_on: 0 } },
+      Tank { name: "1S", capacity: 600, tons: 100, fuel: Fuel { grade: 1, tested_on: 2 } },
+      Tank { name: "2", capacity: 300 },
+    ],
+    ports: [Port { name: "Port Said", day: 0 }, Port { name: "Genoa", day: 6 }],
+    offers: [Offer { day: 0, grade: 0, price: 585.50, fee: 4000, test_days: 1 }],
+    legs: [
+      Leg { days: 5, grade: 0, tons: 210, reserve: 50 },
+      Leg { days: 1, grade: 1, tons: 30, reserve: 20 },
+    ],
+  }
+}
+
+test "a file saved on Windows reads the same" {
+  expect parse("\u{feff}" + every_part.replace("\n", "\r\n")) == parse(every_part)
+}
+
+// The lines are separated by semicolons.
+fn mistake_in(lines: Str) -> Text {
+  _ = parse(lines.replace(";", "\n")) catch e {
+    return if e.line is some(line) { "{line}: {e.message}" } else { e.message }
+  }
+
+  "no mistake"
+}
+
+test mistake_in {
+  ""                                         => "the ship has no tanks"
+  "tank A 5 t;port X"                        => "the voyage has no legs"
+  "reserve 0 t;tank A 5 t;port X;leg 1 day burns 1 t F" => "the last leg has no port after it"
+  ";ship A"                                  => "2: a line starts with reserve, tank, port, sells or leg, and not 'ship'"
+  "reserve 5"                                => "1: expected 'reserve TONS t'"
+  "reserve 5 t;reserve 6 t"                  => "2: the reserve is given twice"
+  "port X;leg 1 day burns 1 t F reserve 1 t;reserve 6 t" =>
+    "3: the reserve has to come before the legs"
+  "reserve -5 t"                             => "1: '-5' isn't a whole number of tons from 0 to 100000"
+  "tank A 5.5 t"                             => "1: '5.5' isn't a whole number of tons from 0 to 100000"
+  "tank A 5 t holds 3 t"                     => "1: expected 'tank NAME TONS t [holds TONS t GRADE [test DAYS days]]'"
+  "tank A 0 t"                               => "1: a tank's size is at least 1 t"
+  "tank A 5 t holds 6 t F"                   => "1: a tank of 5 t can't hold 6 t"
+  "tank A 5 t;tank a 5 t"                    => "2: there's already a tank named 'a'"
+  "tank A 100000 t;tank B 1 t"               => "2: the tanks add up to more than 100000 t"
+  "port"                                     => "1: expected 'port NAME'"
+  "port X;port Y"                            => "2: two ports need a leg between them"
+  "sells F at 1 fee 0 test 0 days"           => "1: 'sells' belongs under a port"
+  "port X;leg 1 day burns 1 t F reserve 0 t;sells F at 1 fee 0 test 0 days" =>
+    "3: 'sells' belongs under a port"
+  "port X;sells F at 1"                      => "2: expected 'sells GRADE at PRICE fee FEE test DAYS days'"
+  "port X;sells F at 1.005 fee 0 test 0 days" =>
+    "2: '1.005' isn't an amount from 0 to 100000000 with at most two decimal places"
+  "port X;sells F at 1 fee -1 test 0 days"   =>
+    "2: '-1' isn't an amount from 0 to 100000000 with at most two decimal places"
+  "port X;sells F at 1 fee 0 test 3651 days" =>
+    "2: '3651' isn't a whole number of days from 0 to 3650"
+  "port X;leg 1 day burns 1 t F"             => "2: this leg has no reserve: put 'reserve TONS t' above the legs"
+  "port X;leg 1 day burns 1 t F G"           =>
+    "2: expected 'leg DAYS days burns TONS t GRADE [reserve TONS t]'"
+  "reserve 0 t;leg 1 day burns 1 t F"        => "2: the first leg has no port before it"
+  "reserve 0 t;port X;leg 0 days burns 1 t F" => "3: a leg takes at least 1 day"
+  "reserve 0 t;port X;leg 3650 days burns 1 t F;leg 1 day burns 1 t F" =>
+    "4: the voyage takes more than 3650 days"
+}
+
+test "a damaged file is read or refused, and never panics" (position: u16, new_text: Text?) {
+  at = Int(position) % every_part.size
+  rest = if new_text is some(text) { text + every_part[at + 1..] } else { "" }
+  expect not mistake_in(every_part[..at] + rest).is_empty()
+}
