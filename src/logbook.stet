@@ -1,0 +1,118 @@
+// Sails a plan day by day, and refuses it if it breaks a rule. Only a Logbook can be printed, so
+// the search for a plan doesn't have to be trusted.
+import ./plan {
+  Order, Plan, burn_is_safe, day_is_safe, fill_is_safe, is_safe, last_fuel, level, usable_after,
+}
+import ./voyage { Fuel, SeaDay, Tons, Voyage }
+
+// An empty tank still names the last fuel that it held.
+pub data Contents { tons: Tons, fuel: Fuel? }
+
+pub type Breach =
+  | wrong_shape
+  | not_sold_here
+  | tank_not_empty
+  | tank_overflows
+  | fuel_not_usable
+  | tank_runs_dry
+  | wrong_consumption
+  | below_reserve
+
+spec fn is_state_on(voyage: Voyage, plan: Plan, day: Int, tanks: [Contents]) -> Bool {
+  tanks.size == voyage.tanks.size and every tank in 0..tanks.size {
+    tanks[tank].tons == level(voyage, plan, tank, day)
+      and tanks[tank].fuel == last_fuel(voyage, plan, tank, day)
+  }
+}
+
+// `mornings[day]` has every tank at the start of that day, before any delivery. The last one is the
+// end of the voyage.
+pub type Logbook {
+  pub readonly voyage: Voyage,
+  pub readonly plan: Plan,
+  pub readonly sea_days: List<SeaDay>,
+  pub readonly mornings: List<List<Contents>>,
+}
+  claim is_safe(@voyage, @plan, @sea_days)
+  claim @mornings.size == @sea_days.size + 1
+  claim every day in 0..@mornings.size { is_state_on(@voyage, @plan, day, @mornings[day]) }
+
+pub fn sail(voyage: Voyage, plan: Plan) -> Logbook {
+  claim succeeds == is_safe(voyage, plan, voyage.sea_days())
+  claim if succeeds {
+    result.voyage == voyage and result.plan == plan and result.sea_days == voyage.sea_days()
+  }
+
+  sea_days = voyage.sea_days()
+  if plan.days.size != sea_days.size { fail Breach.wrong_shape }
+  var mornings: List<List<Contents>> = [
+    voyage.tanks.map(tank => Contents { tons: tank.tons, fuel: tank.fuel }),
+  ]
+  for day, needs in sea_days {
+    invariant mornings.size == day + 1
+    invariant every past in 0..mornings.size { is_state_on(voyage, plan, past, mornings[past]) }
+    invariant every past in 0..day { day_is_safe(voyage, plan, past, sea_days[past]) }
+
+    mornings.push(sail_day(voyage, plan, day, needs, mornings[day]))
+  }
+
+  Logbook { voyage, plan, sea_days, mornings }
+}
+
+// Returns the tanks at the end of the day.
+fn sail_day(
+  voyage: Voyage,
+  plan: Plan,
+  day: Size,
+  needs: SeaDay,
+  morning: [Contents],
+) -> List<Contents> {
+  proved require day < plan.days.size and is_state_on(voyage, plan, day, morning)
+  claim succeeds == day_is_safe(voyage, plan, day, needs)
+  claim if succeeds { is_state_on(voyage, plan, day + 1, result) }
+
+  orders = plan.days[day]
+  if orders.size != morning.size { fail Breach.wrong_shape }
+  var evening = List<Contents>()
+  for tank, order in orders {
+    invariant evening.size == tank
+    invariant every done in 0..tank {
+      fill_is_safe(voyage, plan, done, day)
+        and burn_is_safe(voyage, plan, done, day, needs.grade)
+        and evening[done].tons == level(voyage, plan, done, day + 1)
+        and evening[done].fuel == last_fuel(voyage, plan, done, day + 1)
+    }
+
+    filled = after_fill(voyage, tank, day, morning[tank], order)
+    evening.push(after_burn(day, needs.grade, filled, order.burn))
+  }
+
+  if orders.sum(order => order.burn) != needs.tons { fail Breach.wrong_consumption }
+  usable = usable_tons(evening, day, needs.grade)
+  prove usable == usable_after(voyage, plan, day, needs.grade)
+  if usable < needs.reserve { fail Breach.below_reserve }
+  evening
+}
+
+fn after_fill(voyage: Voyage, tank: Size, day: Size, contents: Contents, order: Order) -> Contents {
+  fill = order.fill else return contents
+  offer = voyage.offers.get(fill.offer) else fail Breach.not_sold_here
+  if offer.day != day { fail Breach.not_sold_here }
+  if contents.tons > 0 { fail Breach.tank_not_empty }
+  if fill.tons > voyage.tanks[tank].capacity { fail Breach.tank_overflows }
+  Contents { tons: fill.tons, fuel: offer.fuel() }
+}
+
+fn after_burn(day: Size, grade: Size, contents: Contents, tons: Tons) -> Contents {
+  if tons > 0 and not contents.is_usable(day, grade) { fail Breach.fuel_not_usable }
+  if tons > contents.tons { fail Breach.tank_runs_dry }
+  Contents { ..contents, tons: contents.tons - tons }
+}
+
+fn Contents.is_usable(self, day: Size, grade: Size) -> Bool {
+  @fuel is some(fuel) and fuel.grade == grade and fuel.tested_on <= day
+}
+
+fn usable_tons(tanks: [Contents], day: Size, grade: Size) -> Int {
+  tanks.sum(contents => if contents.is_usable(day, grade) { contents.tons } else { 0 })
+}

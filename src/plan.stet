@@ -1,0 +1,97 @@
+// A plan, and the rules that it has to keep. The rules are written for the prover, in terms of the
+// plan's whole history, and share no code with the logbook that enforces them.
+import ./voyage { Fuel, SeaDay, Tons, Voyage }
+
+// The part of a delivery that goes into one tank.
+pub data Fill { offer: Size, tons: Tons } where tons >= 1
+
+// What happens to one tank on one day: first the fill, and then the burn.
+pub data Order { fill: Fill? = none, burn: Tons = 0 }
+
+// `days[day][tank]` is that tank's order for that day.
+pub data Plan { days: List<List<Order>> }
+
+pub spec fn order_for(plan: Plan, tank: Int, day: Int) -> Order {
+  orders = plan.days.get(day) else return Order {}
+  orders.get(tank) else Order {}
+}
+
+pub spec fn tons_filled(order: Order) -> Int { order.fill?.tons else 0 }
+
+// The tons in a tank at the start of a day, before any delivery.
+pub spec fn level(voyage: Voyage, plan: Plan, tank: Int, day: Int) -> Int {
+  if day <= 0 { return voyage.tanks.get(tank)?.tons else 0 }
+  order = order_for(plan, tank, day - 1)
+  level(voyage, plan, tank, day - 1) + tons_filled(order) - order.burn
+}
+
+// The last fuel that went into a tank before a day.
+pub spec fn last_fuel(voyage: Voyage, plan: Plan, tank: Int, day: Int) -> Fuel? {
+  if day <= 0 { return (try voyage.tanks.get(tank)).fuel }
+  fill = order_for(plan, tank, day - 1).fill else return last_fuel(voyage, plan, tank, day - 1)
+  offer = try voyage.offers.get(fill.offer)
+  Fuel { grade: offer.grade, tested_on: offer.day + offer.test_days }
+}
+
+// Whether a tank's fuel is of this grade, and has its test back by the start of the day.
+pub spec fn may_burn(voyage: Voyage, plan: Plan, tank: Int, day: Int, grade: Int) -> Bool {
+  last_fuel(voyage, plan, tank, day + 1) is some(fuel)
+    and fuel.grade == grade
+    and fuel.tested_on <= day
+}
+
+// Fuel is bought where it's sold, and goes into an empty tank that has room for it.
+pub spec fn fill_is_safe(voyage: Voyage, plan: Plan, tank: Int, day: Int) -> Bool {
+  fill = order_for(plan, tank, day).fill else return true
+  voyage.offers.get(fill.offer)?.day == day
+    and level(voyage, plan, tank, day) == 0
+    and fill.tons <= (voyage.tanks.get(tank)?.capacity else 0)
+}
+
+// The engine gets only tested fuel of the right grade, and no more than the tank has.
+pub spec fn burn_is_safe(voyage: Voyage, plan: Plan, tank: Int, day: Int, grade: Int) -> Bool {
+  order_for(plan, tank, day).burn == 0
+    or (may_burn(voyage, plan, tank, day, grade) and level(voyage, plan, tank, day + 1) >= 0)
+}
+
+// Fuel only becomes usable at the start of a day, so there's least of it at the end of one.
+pub spec fn usable_after(voyage: Voyage, plan: Plan, day: Int, grade: Int) -> Int {
+  range_list(0, voyage.tanks.size).sum(tank => if may_burn(voyage, plan, tank, day, grade) {
+    level(voyage, plan, tank, day + 1)
+  } else {
+    0
+  })
+}
+
+pub spec fn day_is_safe(voyage: Voyage, plan: Plan, day: Int, needs: SeaDay) -> Bool {
+  orders = plan.days.get(day) else return false
+  orders.size == voyage.tanks.size
+    and every tank in 0..orders.size {
+      fill_is_safe(voyage, plan, tank, day) and burn_is_safe(voyage, plan, tank, day, needs.grade)
+    }
+    and orders.sum(order => order.burn) == needs.tons
+    and usable_after(voyage, plan, day, needs.grade) >= needs.reserve
+}
+
+pub spec fn is_safe(voyage: Voyage, plan: Plan, sea_days: [SeaDay]) -> Bool {
+  plan.days.size == sea_days.size
+    and every day in 0..sea_days.size { day_is_safe(voyage, plan, day, sea_days[day]) }
+}
+
+// The harm that the rules are there to prevent: no tank ever spills, or gives fuel that it lacks.
+pub proof fn no_tank_spills_or_goes_below_empty(
+  voyage: Voyage,
+  plan: Plan,
+  sea_days: [SeaDay],
+  tank: Int,
+  day: Int,
+) {
+  require is_safe(voyage, plan, sea_days), 0 <= tank < voyage.tanks.size, 0 <= day < sea_days.size
+  claim level(voyage, plan, tank, day + 1) >= 0
+  claim level(voyage, plan, tank, day) + tons_filled(order_for(plan, tank, day))
+    <= voyage.tanks[tank].capacity
+
+  if day > 0 {
+    no_tank_spills_or_goes_below_empty(voyage, plan, sea_days, tank, day - 1)
+  }
+}
