@@ -20,6 +20,22 @@ pub fn Layout.set(edit self, offer: Size, tank: Size, is_set_aside: Bool) {
   @cells[offer * @tank_count + tank] = is_set_aside
 }
 
+pub fn Layout.size(self) -> Size { @cells.size }
+
+pub fn Layout.uses(self, offer: Size) -> Bool {
+  @cells[offer * @tank_count..(offer + 1) * @tank_count].has(true)
+}
+
+pub fn Layout.first_offer(self) -> Size? { (try @cells.find(true)) / @tank_count }
+
+pub fn Layout.last_offer(self, tank: Size) -> Size? {
+  for offer in reverse 0..@cells.size / @tank_count {
+    if @has(offer, tank) { return offer }
+  }
+
+  none
+}
+
 // The lots of one grade, in the order of their tests.
 pub fn Layout.lots(self, voyage: Voyage, grade: Size) -> List<Lot> {
   var lots = List<Lot>(), next_fill: List<Days?> = List.filled(@tank_count, none)

@@ -140,3 +140,5 @@ fn Quantities.buy_up_to(edit self, total: Int, target: Size) {
 pub fn Quantities.tons_from(self, offer: Size) -> Int {
   @purchases.sum(purchase => if purchase.offer == offer { @network.flow(purchase.arc) } else { 0 })
 }
+
+pub fn Quantities.work(self) -> Int { @network.work }

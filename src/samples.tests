@@ -1,4 +1,5 @@
 // Voyages for the tests.
+import random
 import ./layout { Layout }
 import ./voyage { Voyage }
 import ./voyage_file
@@ -13,4 +14,31 @@ pub fn layout_of(voyage: Voyage, cells: [(Size, Size)]) -> Layout {
   var layout = Layout(voyage)
   for (offer, tank) in cells { layout.set(offer, tank, true) }
   layout
+}
+
+// A voyage that's small enough for the model. Many are tight, and about half have no plan.
+pub fn small_voyage(seed: u64) -> Voyage {
+  var rng = random.new(seed), text = "reserve {rng.below(2)} t"
+  grade_count = rng.between(1, 2)
+  for tank in 0..rng.between(grade_count, 4) {
+    size = rng.between(2, 5)
+    held = if tank == 0 or rng.chance(0.4) { rng.between(1, size) } else { 0 }
+    text += ";tank T{tank} {size} t holds {held} t G{tank % grade_count}"
+    if rng.chance(0.15) { text += " test {rng.between(1, 3)} days" }
+  }
+
+  for call in 0..rng.between(2, 5) {
+    text += ";port P{call}"
+    for _ in 0..rng.between(1, 3) {
+      text += ";sells G{rng.below(grade_count)} at {rng.below(10)} fee {rng.below(3) * rng.below(5)}"
+      text += " test {rng.below(2) * rng.below(5)} days"
+    }
+
+    for _ in 0..if rng.chance(0.2) { 2 } else { 1 } {
+      text += ";leg {rng.between(1, 3)} days burns {rng.below(5)} t G{rng.below(grade_count)}"
+      if rng.chance(0.15) { text += " reserve {rng.below(4)} t" }
+    }
+  }
+
+  voyage_of(text + ";port End")
 }

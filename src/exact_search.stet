@@ -1,0 +1,162 @@
+// Branch and bound over every layout. It decides the offers in order: first whether to buy, and
+// then which tanks to set aside. It can be paused, and once it has finished, nothing cheaper
+// exists.
+import ./layout { Layout, Lot }
+import ./problem { Problem, Solution }
+import ./quantities { buy }
+import ./voyage { Voyage }
+
+// The offers before `offer` are decided. If `tank` isn't none, `offer` will be bought, and the
+// tanks before that one are decided. `floors` has the least that each grade can cost, apart from
+// `fees`.
+type Branch { layout: Layout, offer: Size, tank: Size?, fees: Int, floors: List<Int> }
+
+// `branches` are those still to be explored, with the next one last.
+pub type ExactSearch { branches: List<Branch>, work: Int = 0 }
+
+pub fn ExactSearch.new(problem: Problem) -> ExactSearch {
+  grade_count = problem.demands.size
+  var root = Branch {
+    layout: Layout(problem.voyage),
+    offer: 0,
+    tank: none,
+    fees: 0,
+    floors: List.filled(grade_count, 0),
+  }
+
+  var search = ExactSearch { branches: [] }
+  for grade in 0..grade_count {
+    root = search.repriced(problem, root, grade) else return search
+  }
+
+  search.branches.push(root)
+  search
+}
+
+pub fn ExactSearch.is_finished(self) -> Bool { @branches.is_empty() }
+
+// Explores until it has finished, or has done `more_work`. It replaces `best` with anything
+// cheaper.
+pub fn ExactSearch.run(edit self, problem: Problem, edit best: Solution?, more_work: Int) {
+  @work = 0
+  while @work < more_work {
+    branch = @branches.pop() else return
+    if best is some(known) and branch.floor() >= known.cents { continue }
+    if branch.offer == problem.voyage.offers.size {
+      best = Solution { layout: branch.layout, cents: branch.floor() }
+      continue
+    }
+
+    var choices = if branch.tank is some(tank) {
+      [@with_tank(problem, branch, tank), @without_tank(problem, branch, tank)]
+    } else {
+      [@with_offer(problem, branch), @without_offer(problem, branch)]
+    }
+
+    if (choices[0]?.floor() else 0) < (choices[1]?.floor() else 0) { choices.reverse() }
+    for choice in choices {
+      if choice is some(next) { @branches.push(next) }
+    }
+  }
+}
+
+fn Branch.floor(self) -> Int { @fees + @floors.sum() }
+
+fn ExactSearch.with_offer(edit self, problem: Problem, branch: Branch) -> Branch? {
+  if not problem.useful_offers.has(branch.offer) { return none }
+  offer = problem.voyage.offers[branch.offer]
+  @repriced(problem, Branch { ..branch, tank: 0, fees: branch.fees + offer.fee.units }, offer.grade)
+}
+
+fn ExactSearch.without_offer(edit self, problem: Problem, branch: Branch) -> Branch? {
+  grade = problem.voyage.offers[branch.offer].grade
+  @repriced(problem, Branch { ..branch, offer: branch.offer + 1 }, grade)
+}
+
+fn ExactSearch.with_tank(edit self, problem: Problem, branch: Branch, tank: Size) -> Branch? {
+  if has_declined_twin(problem.voyage, branch, tank) or would_waste_lot(problem, branch, tank) {
+    return none
+  }
+
+  var next = after_tank(problem.voyage, branch, tank)
+  next.layout.set(branch.offer, tank, true)
+
+  // The offer was priced as if it had this tank, so only the fuel that has to make way is affected.
+  grade = grade_in(problem.voyage, branch, tank) else return next
+  @repriced(problem, next, grade)
+}
+
+fn ExactSearch.without_tank(edit self, problem: Problem, branch: Branch, tank: Size) -> Branch? {
+  // A tank that has never held fuel loses nothing by being set aside.
+  if grade_in(problem.voyage, branch, tank) is none { return none }
+  next = after_tank(problem.voyage, branch, tank)
+  if next.tank is none and not next.layout.uses(branch.offer) { return none }
+  @repriced(problem, next, problem.voyage.offers[branch.offer].grade)
+}
+
+fn after_tank(voyage: Voyage, branch: Branch, tank: Size) -> Branch {
+  if tank + 1 < voyage.tanks.size { return Branch { ..branch, tank: tank + 1 } }
+  Branch { ..branch, offer: branch.offer + 1, tank: none }
+}
+
+fn grade_in(voyage: Voyage, branch: Branch, tank: Size) -> Size? {
+  offer = branch.layout.last_offer(tank) else return voyage.tanks[tank].fuel?.grade
+  voyage.offers[offer].grade
+}
+
+// Tanks of the same size and contents are interchangeable, so they're only tried in order.
+fn has_declined_twin(voyage: Voyage, branch: Branch, tank: Size) -> Bool {
+  this = voyage.tanks[tank]
+  last_offer = branch.layout.last_offer(tank)
+  for earlier, other in voyage.tanks[..tank] {
+    if other.capacity != this.capacity or branch.layout.last_offer(earlier) != last_offer {
+      continue
+    }
+
+    if last_offer is not none or (other.tons == this.tons and other.fuel == this.fuel) {
+      return true
+    }
+  }
+
+  false
+}
+
+// If nothing can have been burned from the tank's last lot, another branch is as good without that
+// lot. The first purchase is an exception, since it's given every unused tank.
+fn would_waste_lot(problem: Problem, branch: Branch, tank: Size) -> Bool {
+  last_offer = branch.layout.last_offer(tank) else return false
+  if branch.layout.first_offer() == last_offer { return false }
+  fuel = problem.voyage.offers[last_offer].fuel()
+  demand = problem.demands[fuel.grade]
+  today = problem.voyage.offers[branch.offer].day
+  demand.burned_before(today) <= demand.burned_before(fuel.tested_on)
+}
+
+// Updates one grade's floor, or returns none if no layout in the branch can keep its reserve.
+fn ExactSearch.repriced(edit self, problem: Problem, take branch: Branch, grade: Size) -> Branch? {
+  var lots = branch.layout.lots(problem.voyage, grade), next_offer = branch.offer
+  if branch.tank is some(tank) {
+    next_offer += 1
+    offer = problem.voyage.offers[branch.offer]
+    if offer.grade == grade {
+      // The offer may yet get all of the undecided tanks.
+      tons = problem.voyage.tanks[tank..].sum(each => each.capacity)
+      lots.push(Lot {
+        offer: branch.offer,
+        tons,
+        tested_on: offer.fuel().tested_on,
+        empty_by: none,
+      })
+
+      lots.sort_by(lot => lot.tested_on)
+    }
+  }
+
+  @work += branch.layout.size()
+  quantities =
+    try buy(problem.voyage, problem.demands[grade], lots, problem.horizon(grade, next_offer))
+  @work += quantities.work()
+  if quantities.shortfall > 0 { return none }
+  branch.floors[grade] = max(branch.floors[grade], quantities.cents)
+  branch
+}

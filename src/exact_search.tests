@@ -1,0 +1,28 @@
+import ./logbook { sail }
+import ./model { least_cents }
+import ./samples { small_voyage }
+import ./schedule { plan_for }
+
+fn cheapest(voyage: Voyage, work_per_run: Int) -> Solution? {
+  problem = Problem(voyage)
+  var search = ExactSearch(problem), best: Solution? = none
+  while not search.is_finished() { search.run(problem, edit best, work_per_run) }
+  best
+}
+
+fn expect_as_model(voyage: Voyage) -> Bool {
+  best = cheapest(voyage, 100)
+  expect best?.cents == least_cents(voyage)
+  expect sail(voyage, plan_for(voyage, (best else return false).layout)) succeeds
+  true
+}
+
+test "the search finds the model's least cost, or agrees that there's no plan" (seed: u64) {
+  _ = expect_as_model(small_voyage(seed))
+}
+
+test "the sample voyages often have a plan, and often don't" {
+  var planned = 0
+  for seed in 0..400 { planned += Int(expect_as_model(small_voyage(u64(seed)))) }
+  expect 120 <= planned <= 280
+}

@@ -1,0 +1,90 @@
+// A slow planner, written from the spec alone. It tries every way to fill and burn, a ton at a
+// time.
+import ./voyage { Offer, Voyage }
+
+type Held { tons: Int, grade: Int, days_to_test: Int }
+
+const empty = Held { tons: 0, grade: 0, days_to_test: 0 }
+
+// The least that it costs, in cents, to have the tanks in each state.
+type Costs = Map<List<Held>, Int>
+
+// Returns none if there's no safe plan.
+pub fn least_cents(voyage: Voyage) -> Int? {
+  start = voyage.tanks.map(tank => {
+    fuel = tank.fuel else return empty
+    Held { tons: tank.tons, grade: fuel.grade, days_to_test: fuel.tested_on }
+  })
+
+  var costs: Costs = Map.of_pairs([(start, 0)]), today = 0
+  for leg in voyage.legs {
+    for offer in voyage.offers {
+      if offer.day == today { costs = maybe_buy(voyage, costs, offer) }
+    }
+
+    var burned = 0
+    for day in 1..=leg.days {
+      while burned * leg.days < leg.tons * day {
+        costs = burn_a_ton(costs, leg.grade)
+        burned += 1
+      }
+
+      costs.retain((tanks, _) => usable(tanks, leg.grade) >= leg.reserve)
+      costs = next_day(costs)
+      today += 1
+    }
+  }
+
+  costs.values().min()
+}
+
+fn keep_cheaper(edit costs: Costs, tanks: List<Held>, cents: Int) {
+  edit known = costs.get_or_insert(tanks, cents)
+  known = min(known, cents)
+}
+
+fn maybe_buy(voyage: Voyage, costs: Costs, offer: Offer) -> Costs {
+  var after: Costs = Map()
+  for tanks, cents in costs { after[tanks] = cents + offer.fee.units }
+  for number, tank in voyage.tanks {
+    for tanks, cents in copy after {
+      if tanks[number].tons > 0 { continue }
+      for tons in 1..=tank.capacity {
+        var filled = copy tanks
+        filled[number] = Held { tons, grade: offer.grade, days_to_test: offer.test_days }
+        keep_cheaper(edit after, filled, cents + tons * offer.price.units)
+      }
+    }
+  }
+
+  for tanks, cents in costs { keep_cheaper(edit after, tanks, cents) }
+  after
+}
+
+fn usable(tanks: [Held], grade: Int) -> Int {
+  tanks.filter(held => held.grade == grade and held.days_to_test == 0).sum(held => held.tons)
+}
+
+fn burn_a_ton(costs: Costs, grade: Int) -> Costs {
+  var after: Costs = Map()
+  for tanks, cents in costs {
+    for number, held in tanks {
+      if usable([held], grade) == 0 { continue }
+      var lower = copy tanks
+      lower[number] = if held.tons == 1 { empty } else { Held { ..held, tons: held.tons - 1 } }
+      keep_cheaper(edit after, lower, cents)
+    }
+  }
+
+  after
+}
+
+fn next_day(costs: Costs) -> Costs {
+  var after: Costs = Map()
+  for tanks, cents in costs {
+    older = tanks.map(held => Held { ..held, days_to_test: max(held.days_to_test - 1, 0) })
+    keep_cheaper(edit after, older, cents)
+  }
+
+  after
+}
