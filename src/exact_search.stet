@@ -35,6 +35,13 @@ pub fn ExactSearch.new(problem: Problem) -> ExactSearch {
 
 pub fn ExactSearch.is_finished(self) -> Bool { @branches.is_empty() }
 
+// The least that any plan can cost, in cents, given the best that has been found.
+pub fn ExactSearch.floor(self, best: Solution) -> Int {
+  var floor = best.cents
+  for branch in @branches { floor = min(floor, branch.floor()) }
+  floor
+}
+
 // Explores until it has finished, or has done `more_work`. It replaces `best` with anything
 // cheaper.
 pub fn ExactSearch.run(edit self, problem: Problem, edit best: Solution?, more_work: Int) {

@@ -1,0 +1,55 @@
+// These tests run the real main on a simulated machine.
+import server/scenarios { CommandResult, run_command }
+
+// The cheap fuel at Brava needs an empty tank, and two days for its test.
+const two_calls = """
+  reserve 10 t
+  tank A 100 t holds 30 t HFO
+  tank B 100 t
+  port Alma
+    sells HFO at 900 fee 50 test 1 day
+  leg 5 days burns 50 t HFO
+  port Brava
+    sells HFO at 100.25 fee 50 test 2 days
+  leg 5 days burns 50 t HFO
+  port Cruz
+  """
+
+fn with_tool(scene: fn()) {
+  scenarios.run(main, autostart: false, files: [("voyage.txt", two_calls)], scene)
+}
+
+test "a voyage is planned from a file or from standard input" with scenarios {
+  stdout = """
+    PURCHASES
+    Day  Port   Grade  Tons   Price    Fee       Cost  Test back  Tanks
+      0  Alma   HFO      50  900.00  50.00  45,050.00  day 1      B: 50
+      5  Brava  HFO      30  100.25  50.00   3,057.50  day 7      A: 30
+
+    Total cost 48,107.50. No plan costs less.
+
+    """
+  with_tool(() => {
+    expect run_command("voyage.txt") == CommandResult { stdout }
+    expect run_command("-", input: two_calls) == CommandResult { stdout }
+  })
+}
+
+test "a voyage with no safe plan exits with 1" with scenarios {
+  with_tool(() => {
+    expect run_command("-", input: two_calls.replace("test 1 day", "test 3 days"))
+      == CommandResult { exit_code: 1, stderr: "refuel: there is no safe plan\n" }
+  })
+}
+
+test "a mistake in the file or the command exits with 2" with scenarios {
+  with_tool(() => {
+    expect run_command("x")
+      == CommandResult { exit_code: 2, stderr: "refuel: \"x\": no such file or folder\n" }
+    expect run_command("-", input: "\ntank A 0 t")
+      == CommandResult { exit_code: 2, stderr: "refuel: line 2: a tank's size is at least 1 t\n" }
+    expect run_command("-", input: "")
+      == CommandResult { exit_code: 2, stderr: "refuel: the ship has no tanks\n" }
+    expect run_command("voyage.txt --effort 0").exit_code == 2
+  })
+}
