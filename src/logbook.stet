@@ -1,7 +1,8 @@
 // Sails a plan day by day, and refuses it if it breaks a rule. Only a Logbook can be printed, so
 // the search for a plan doesn't have to be trusted.
 import ./plan {
-  Order, Plan, burn_is_safe, day_is_safe, fill_is_safe, is_safe, last_fuel, level, usable_after,
+  Order, Plan, burn_is_safe, day_is_safe, fill_is_safe, is_safe, last_fuel, level, order_for,
+  tons_filled, usable_after,
 }
 import ./voyage { Fuel, SeaDay, Tons, Voyage }
 
@@ -57,6 +58,31 @@ pub fn sail(voyage: Voyage, plan: Plan) -> Logbook {
   }
 
   Logbook { voyage, plan, sea_days, mornings }
+}
+
+// The tested fuel of the day's grade that's left at the end of that day.
+pub fn Logbook.usable_at_end_of(self, day: Size) -> Int {
+  require day < @sea_days.size
+  claim result == usable_after(@voyage, @plan, day, @sea_days[day].grade)
+  claim result >= @sea_days[day].reserve
+
+  usable_tons(@mornings[day + 1], day, @sea_days[day].grade)
+}
+
+// Every tank as the ship leaves a port, once that day's deliveries are aboard.
+pub fn Logbook.departure(self, day: Size) -> List<Contents> {
+  require day < @sea_days.size
+  claim result.size == @voyage.tanks.size
+  claim every tank in 0..result.size {
+    result[tank].tons == level(@voyage, @plan, tank, day) + tons_filled(order_for(@plan, tank, day))
+      and result[tank].fuel == last_fuel(@voyage, @plan, tank, day + 1)
+  }
+
+  evening = @mornings[day + 1]
+  List.filled_by(evening.size, tank => Contents {
+    ..evening[tank],
+    tons: evening[tank].tons + @plan.days[day][tank].burn,
+  })
 }
 
 // Returns the tanks at the end of the day.

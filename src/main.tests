@@ -28,10 +28,43 @@ test "a voyage is planned from a file or from standard input" with scenarios {
 
     Total cost 48,107.50. No plan costs less.
 
+    TANK LEVELS (tons; * is waiting for its test)
+    Day  Port           A        B
+                size    100      100
+      0  Alma   arrive  30 HFO   -
+                leave   30 HFO   50 HFO*
+      5  Brava  arrive  -        30 HFO
+                leave   30 HFO*  30 HFO
+     10  Cruz   arrive  10 HFO   -
+
+    BURN ORDER
+    Leg  Toward  Grade  Reserve  Least usable  Day  Tank  Tons
+      1  Brava   HFO         10            20    0  A       30
+                                                 3  B       20
+      2  Cruz    HFO         10            10    5  B       30
+                                                 8  A       20
+
+    BALANCE (tons)
+    Grade  Start  Bought  Burned  Final
+    HFO       30      80     100     10
+
     """
   with_tool(() => {
     expect run_command("voyage.txt") == CommandResult { stdout }
     expect run_command("-", input: two_calls) == CommandResult { stdout }
+  })
+}
+
+test "a voyage that needs nothing says so, and points out a grade that's never burned"
+    with scenarios {
+  input = two_calls.replace("burns 50", "burns 0").replace("HFO at 900", "HF0 at 900")
+  with_tool(() => {
+    stdout = run_command("-", input: input).stdout
+    expect stdout.starts_with(
+      "PURCHASES\nNone are needed.\n\nTotal cost 0.00. No plan costs less.\n"
+    )
+    expect stdout.contains("\n  2  Cruz    HFO         10            30\n")
+    expect stdout.ends_with("\nHF0        0       0       0      0  no leg burns it\n")
   })
 }
 

@@ -1,12 +1,21 @@
 // Prints a plan for the engineer.
 import unicode
+import ./balance { balance_of }
 import ./bill { deliveries, total_cost }
-import ./logbook { Logbook }
+import ./logbook { Contents, Logbook }
+import ./passages { passages }
 import ./planner { Planned }
 import ./voyage { Money, Voyage }
 
 pub fn report(planned: Planned) -> Text {
-  [purchases(planned.logbook), verdict(total_cost(planned.logbook), planned.floor)].join("\n")
+  logbook = planned.logbook
+  [
+    purchases(logbook),
+    verdict(total_cost(logbook), planned.floor),
+    tank_levels(logbook),
+    burn_order(logbook),
+    balances(logbook),
+  ].join("\n")
 }
 
 fn purchases(logbook: Logbook) -> Text {
@@ -37,6 +46,81 @@ fn verdict(cost: Money, floor: Money) -> Text {
   if cost == floor { return "Total cost {money(cost)}. No plan costs less.\n" }
   "Total cost {money(cost)}. This is the best plan found before the search stopped.\n"
     + "Another could save at most {money(cost - floor)}. A higher --effort searches longer.\n"
+}
+
+fn tank_levels(logbook: Logbook) -> Text {
+  voyage = logbook.voyage
+  var rows: List<List<Text>> = [["Day", "Port", ""], ["", "", "size"]]
+  rows[0].append(voyage.tanks.map(tank => tank.name))
+  rows[1].append(voyage.tanks.map(tank => "{tank.capacity}"))
+  for port in voyage.ports {
+    arrival = logbook.mornings[port.day]
+    rows.push(level_row(voyage, ["{port.day}", port.name, "arrive"], arrival, port.day))
+    if logbook.plan.days.get(port.day) is some(orders)
+        and orders.any(order => order.fill is not none) {
+      rows.push(level_row(voyage, ["", "", "leave"], logbook.departure(port.day), port.day))
+    }
+  }
+
+  "TANK LEVELS (tons; * is waiting for its test)\n" + unicode.format_table(rows, [:right])
+}
+
+fn level_row(voyage: Voyage, take row: List<Text>, tanks: [Contents], day: Int) -> List<Text> {
+  for contents in tanks {
+    if contents.tons > 0 and contents.fuel is some(fuel) {
+      mark = if fuel.tested_on > day { "*" } else { "" }
+      row.push("{contents.tons} {voyage.grades[fuel.grade]}{mark}")
+    } else {
+      row.push("-")
+    }
+  }
+
+  row
+}
+
+fn burn_order(logbook: Logbook) -> Text {
+  voyage = logbook.voyage
+  var rows: List<List<Text>> = [
+    ["Leg", "Toward", "Grade", "Reserve", "Least usable", "Day", "Tank", "Tons"],
+  ]
+  for number, passage in passages(logbook) {
+    var row: List<Text> = [
+      "{number + 1}",
+      voyage.next_port(passage.first_day).name,
+      voyage.grades[passage.leg.grade],
+      "{passage.leg.reserve}",
+      "{passage.least_usable}",
+    ]
+
+    if passage.draws.is_empty() { rows.push(row) }
+    for draw in passage.draws {
+      rows.push(row + ["{draw.day}", voyage.tanks[draw.tank].name, "{draw.tons}"])
+      row.fill("")
+    }
+  }
+
+  "BURN ORDER\n"
+    + unicode.format_table(rows, [:right, :left, :left, :right, :right, :right, :left, :right])
+}
+
+fn balances(logbook: Logbook) -> Text {
+  var rows: List<List<Text>> = [["Grade", "Start", "Bought", "Burned", "Final", ""]]
+  for grade, name in logbook.voyage.grades {
+    balance = balance_of(logbook, grade)
+
+    // This is how a misspelled grade shows up.
+    note = if logbook.voyage.legs.any(leg => leg.grade == grade) { "" } else { "no leg burns it" }
+    rows.push([
+      name,
+      "{balance.start}",
+      "{balance.bought}",
+      "{balance.burned}",
+      "{balance.left}",
+      note,
+    ])
+  }
+
+  "BALANCE (tons)\n" + unicode.format_table(rows, [:left, :right, :right, :right, :right])
 }
 
 fn port_name(voyage: Voyage, day: Int) -> Str {

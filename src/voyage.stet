@@ -39,6 +39,11 @@ pub data Voyage {
 
 pub fn Offer.fuel(self) -> Fuel { Fuel { grade: @grade, tested_on: @day + @test_days } }
 
+// The port that the ship is heading for on a day at sea.
+pub fn Voyage.next_port(self, day: Int) -> read Port {
+  @ports.first_where(port => port.day > day) else panic("a voyage ends in port")
+}
+
 // Rounds up, so that the reserve also holds for a ship that burns fractions of a ton.
 fn Leg.burned_after(self, days: Days) -> Int { (@tons * days).ceil_div(@days) }
 
