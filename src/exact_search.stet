@@ -2,17 +2,18 @@
 // then which tanks to set aside. It can be paused, and once it has finished, nothing cheaper
 // exists.
 import ./layout { Layout, Lot }
+import ./outlook { Outlook }
 import ./problem { Problem, Solution }
 import ./quantities { buy }
 import ./voyage { Voyage }
 
 // The offers before `offer` are decided. If `tank` isn't none, `offer` will be bought, and the
-// tanks before that one are decided. `floors` has the least that each grade can cost, apart from
-// `fees`.
-type Branch { layout: Layout, offer: Size, tank: Size?, fees: Int, floors: List<Int> }
+// tanks before that one are decided. For each grade, `fees` has those that are already due, and
+// `floors` has the least that the grade can cost in all.
+type Branch { layout: Layout, offer: Size, tank: Size?, fees: List<Int>, floors: List<Int> }
 
 // `branches` are those still to be explored, with the next one last.
-pub type ExactSearch { branches: List<Branch>, work: Int = 0 }
+pub type ExactSearch { outlooks: List<Outlook>, branches: List<Branch>, work: Int = 0 }
 
 pub fn ExactSearch.new(problem: Problem) -> ExactSearch {
   grade_count = problem.demands.size
@@ -20,11 +21,12 @@ pub fn ExactSearch.new(problem: Problem) -> ExactSearch {
     layout: Layout(problem.voyage),
     offer: 0,
     tank: none,
-    fees: 0,
+    fees: List.filled(grade_count, 0),
     floors: List.filled(grade_count, 0),
   }
 
-  var search = ExactSearch { branches: [] }
+  outlooks = List.filled_by(grade_count, grade => Outlook(problem, grade))
+  var search = ExactSearch { outlooks, branches: [] }
   for grade in 0..grade_count {
     root = search.repriced(problem, root, grade) else return search
   }
@@ -67,12 +69,14 @@ pub fn ExactSearch.run(edit self, problem: Problem, edit best: Solution?, more_w
   }
 }
 
-fn Branch.floor(self) -> Int { @fees + @floors.sum() }
+fn Branch.floor(self) -> Int { @floors.sum() }
 
 fn ExactSearch.with_offer(edit self, problem: Problem, branch: Branch) -> Branch? {
   if not problem.useful_offers.has(branch.offer) { return none }
   offer = problem.voyage.offers[branch.offer]
-  @repriced(problem, Branch { ..branch, tank: 0, fees: branch.fees + offer.fee.units }, offer.grade)
+  var next = Branch { ..branch, tank: 0 }
+  next.fees[offer.grade] += offer.fee.units
+  @repriced(problem, next, offer.grade)
 }
 
 fn ExactSearch.without_offer(edit self, problem: Problem, branch: Branch) -> Branch? {
@@ -160,10 +164,12 @@ fn ExactSearch.repriced(edit self, problem: Problem, take branch: Branch, grade:
   }
 
   @work += branch.layout.size()
-  quantities =
-    try buy(problem.voyage, problem.demands[grade], lots, problem.horizon(grade, next_offer))
+  demand = problem.demands[grade]
+  var quantities = try buy(problem.voyage, demand, lots, problem.horizon(grade, next_offer))
+  so_far = quantities.buy_more(demand.total())
   @work += quantities.work()
   if quantities.shortfall > 0 { return none }
-  branch.floors[grade] = max(branch.floors[grade], quantities.cents)
+  floor = branch.fees[grade] + try so_far.least_sum(@outlooks[grade].from(next_offer))
+  branch.floors[grade] = max(branch.floors[grade], floor)
   branch
 }

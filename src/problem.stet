@@ -18,9 +18,7 @@ pub fn Problem.new(voyage: Voyage) -> Problem {
   var useful_offers = List<Size>()
   for number, offer in voyage.offers {
     demand = demands[offer.grade]
-    if demand.needed_before(offer.fuel().tested_on) < demand.needed_before(demand.last_day()) {
-      useful_offers.push(number)
-    }
+    if demand.needed_before(offer.fuel().tested_on) < demand.total() { useful_offers.push(number) }
   }
 
   Problem { voyage, demands, useful_offers }

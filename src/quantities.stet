@@ -4,9 +4,10 @@
 // through the lot that holds it, where it's paid for, and ends at the day when it's first needed,
 // for the engine or the reserve. A lot whose tanks are never needed again doesn't have to be
 // burned, so its tons come straight from the source.
+import ./curve { Curve, Piece }
 import ./demand { Demand }
 import ./layout { Lot }
-import ./network { Network, source }
+import ./network { Network, Shipment, source }
 import ./voyage { Voyage }
 
 // `cents` leaves out the fees. `shortfall` is 0 if the reserve is kept, and otherwise grows with
@@ -17,6 +18,7 @@ pub type Quantities {
   bought: Int = 0,
   network: Network = Network(),
   purchases: List<Purchase> = [],
+  last_test: TestDay? = none,
 }
 
 // The flow on `arc` is the quantity that one lot takes from `offer`.
@@ -36,6 +38,7 @@ pub fn buy(voyage: Voyage, demand: Demand, lots: [Lot], horizon: Int) -> Quantit
   var quantities = Quantities {}
   nodes = add_lots(edit quantities.network, demand, lots)
   test_days = quantities.add_purchases(voyage, lots, nodes)
+  quantities.last_test = test_days.last()
   for at, lot in lots {
     if lot.offer is none and not send_all(edit quantities.network, nodes[at], lot.tons) {
       return none
@@ -130,11 +133,33 @@ fn send_all(edit network: Network, target: Size, tons: Int) -> Bool {
 fn Quantities.buy_up_to(edit self, total: Int, target: Size) {
   while @bought < total {
     shipment = @network.send(target, total - @bought) else break
-    @bought += shipment.tons
-    @cents += shipment.tons * shipment.price
+    @pay_for(shipment)
   }
 
   @shortfall += total - @bought
+}
+
+// Goes on buying, up to `total` tons, and returns the cost of each amount on the way.
+pub fn Quantities.buy_more(edit self, total: Int) -> Curve {
+  var pieces: List<Piece> = [Piece { from: @bought, to: @bought, cents: @cents, slope: 0 }]
+  while @bought < total and @last_test is some(test_day) {
+    shipment = @network.send(test_day.node, total - @bought) else break
+    pieces.push(Piece {
+      from: @bought,
+      to: @bought + shipment.tons,
+      cents: @cents,
+      slope: shipment.price,
+    })
+
+    @pay_for(shipment)
+  }
+
+  Curve { pieces }
+}
+
+fn Quantities.pay_for(edit self, shipment: Shipment) {
+  @bought += shipment.tons
+  @cents += shipment.tons * shipment.price
 }
 
 pub fn Quantities.tons_from(self, offer: Size) -> Int {

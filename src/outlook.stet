@@ -1,0 +1,100 @@
+// The least that the rest of a voyage can cost for one grade, given the tons bought so far.
+//
+// It's a lower bound, since it supposes that fuel of one grade can be mixed and pumped between
+// tanks at no cost. But it pays every fee, waits for tests, and only puts a delivery into whole
+// tanks.
+import ./curve { Curve, cheaper }
+import ./problem { Problem }
+import ./voyage { Offer, Voyage }
+
+// `curves[i]` is for when `offers[i..]` are still to come. The last is for when none are.
+pub type Outlook { offers: List<Size>, curves: List<Curve> }
+
+// `cents[i]` is the least still to pay, if `first + i` tons have been bought.
+type Costs { first: Int, cents: List<Int?> }
+
+pub fn Outlook.new(problem: Problem, grade: Size) -> Outlook {
+  offers = problem.useful_offers.filter(offer => problem.voyage.offers[offer].grade == grade)
+  var costs = Costs { first: problem.demands[grade].total(), cents: [0] }
+  var curves: List<Curve> = [Curve.through(costs.first, costs.cents)]
+  if not offers.is_empty() {
+    space = Space(problem.voyage)
+    for offer in reverse offers {
+      costs = costs_before(problem, space, offer, costs)
+      curves.push(Curve.through(costs.first, costs.cents))
+    }
+  }
+
+  curves.reverse()
+  Outlook { offers, curves }
+}
+
+pub fn Outlook.from(self, next_offer: Size) -> read Curve {
+  @curves[@offers.partition_point(offer => offer < next_offer)]
+}
+
+// A total that a purchase could bring the ship to. `cents` is the cost from there on, plus the
+// price of that whole total, so that targets compare in the same way from any starting point.
+type Target { tons: Int, cents: Int }
+
+fn costs_before(problem: Problem, space: Space, number: Size, after: Costs) -> Costs {
+  offer = problem.voyage.offers[number]
+  demand = problem.demands[offer.grade]
+  price = offer.price.units
+  others = space_for_other_grades(problem, space, offer)
+  first = demand.needed_before(problem.horizon(offer.grade, number))
+  last = min(demand.total(), space.total() - demand.aboard(offer.day, 0))
+  var cents: List<Int?> = List.filled(max(last - first + 1, 0), none)
+
+  // Each target is cheaper than all that are nearer, and the nearest is last.
+  var targets = List<Target>()
+  for bought in reverse first..=last {
+    var least = after.cents.get(bought - after.first) else none
+    if least is some(rest) {
+      target = Target { tons: bought, cents: rest + bought * price }
+      while targets.last() is some(farther) and farther.cents >= target.cents { _ = targets.pop() }
+      targets.push(target)
+    }
+
+    in_use = space.to_hold(space.to_hold(demand.aboard(offer.day, bought)) + others)
+    most = bought + space.total() - in_use
+    if targets.get(targets.partition_point(target => target.tons > most)) is some(target) {
+      least = cheaper(least, offer.fee.units + target.cents - bought * price)
+    }
+
+    cents[bought - first] = least
+  }
+
+  Costs { first, cents }
+}
+
+// The ship has to leave port with enough of each other grade to last until more can be used.
+fn space_for_other_grades(problem: Problem, space: Space, offer: Offer) -> Int {
+  next_offer = problem.voyage.offers.partition_point(each => each.day <= offer.day)
+  problem.demands.sum(demand => {
+    if demand.grade == offer.grade { return 0 }
+    needed = demand.needed_before(problem.horizon(demand.grade, next_offer))
+    space.to_hold(demand.aboard(offer.day, needed))
+  })
+}
+
+// `least[tons]` is the least total size of any tanks that can hold that much.
+type Space { least: List<Int> }
+
+fn Space.new(voyage: Voyage) -> Space {
+  total = voyage.tanks.sum(tank => tank.capacity)
+  var least = List.filled(total + 1, total)
+  least[0] = 0
+  for tank in voyage.tanks {
+    for tons in reverse 1..=total {
+      least[tons] = min(least[tons], tank.capacity + least[max(tons - tank.capacity, 0)])
+    }
+  }
+
+  Space { least }
+}
+
+fn Space.total(self) -> Int { @least.size - 1 }
+
+// More than the ship can hold takes up all of it.
+fn Space.to_hold(self, tons: Int) -> Int { @least[min(tons, @total())] }
