@@ -20,6 +20,11 @@ pub fn Layout.set(edit self, offer: Size, tank: Size, is_set_aside: Bool) {
   @cells[offer * @tank_count + tank] = is_set_aside
 }
 
+// Each cell is an offer and a tank.
+pub fn Layout.swap(edit self, a: (Size, Size), b: (Size, Size)) {
+  @cells.swap(a.0 * @tank_count + a.1, b.0 * @tank_count + b.1)
+}
+
 pub fn Layout.size(self) -> Size { @cells.size }
 
 pub fn Layout.uses(self, offer: Size) -> Bool {

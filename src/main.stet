@@ -7,7 +7,7 @@ import ./report { report }
 import ./voyage_file { Mistake }
 
 // This much work takes about a second.
-const work_per_effort = 100_000_000
+const work_per_effort = 200_000_000
 
 type Effort = Int where 1 <= it <= 100_000
 

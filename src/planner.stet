@@ -1,4 +1,6 @@
 // Finds the cheapest plan that it can, in a fixed amount of work.
+import random
+import ./annealing { anneal }
 import ./exact_search { ExactSearch }
 import ./logbook { Logbook, sail }
 import ./problem { Problem, Solution }
@@ -14,12 +16,24 @@ pub fn plan_voyage(voyage: Voyage, work: Int) -> Planned {
   claim if succeeds { result.logbook.voyage == voyage }
 
   problem = Problem(voyage)
-  var exact = ExactSearch(problem), best: Solution? = none
-  exact.run(problem, edit best, work)
+  (exact, best) = search(problem, work)
   solution = best else fail if exact.is_finished() { NoPlan.impossible } else { NoPlan.gave_up }
   logbook = sail(voyage, plan_for(voyage, solution.layout)) catch breach {
     panic("the search proposed a plan that breaks a rule: {breach}")
   }
 
   Planned { logbook, floor: Money.units(exact.floor(solution)) }
+}
+
+// The two searches take turns, each twice as long as the last, so that a small voyage ends early.
+// The seed is fixed, so the same file always gives the same plan.
+fn search(problem: Problem, work: Int) -> (ExactSearch, Solution?) {
+  var exact = ExactSearch(problem), best: Solution? = none, rng = random.new(1)
+  for halvings in reverse 2..8 {
+    if exact.is_finished() { break }
+    if halvings < 7 { anneal(problem, edit best, edit rng, work >> halvings) }
+    exact.run(problem, edit best, work >> halvings)
+  }
+
+  (exact, best)
 }

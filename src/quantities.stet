@@ -166,4 +166,11 @@ pub fn Quantities.tons_from(self, offer: Size) -> Int {
   @purchases.sum(purchase => if purchase.offer == offer { @network.flow(purchase.arc) } else { 0 })
 }
 
+// One fee is due for each offer that supplies anything. An offer's lots are next to each other.
+pub fn Quantities.fees(self, voyage: Voyage) -> Int {
+  var offers = @purchases.filter(each => @network.flow(each.arc) > 0).map(each => each.offer)
+  offers.dedup()
+  offers.sum(offer => voyage.offers[offer].fee.units)
+}
+
 pub fn Quantities.work(self) -> Int { @network.work }

@@ -42,3 +42,24 @@ pub fn small_voyage(seed: u64) -> Voyage {
 
   voyage_of(text + ";port End")
 }
+
+// A voyage in real tons, with pairs of like tanks. The exact search can still finish it.
+pub fn medium_voyage(seed: u64) -> Voyage {
+  var rng = random.new(seed), text = "reserve 60 t"
+  sizes = [rng.between(300, 500), rng.between(200, 400)]
+  text += ";tank 1P {sizes[0]} t holds 300 t F; tank 1S {sizes[0]} t holds 300 t F"
+  text += ";tank 2P {sizes[1]} t; tank 2S {sizes[1]} t; tank 3 150 t holds 90 t G"
+  for call in 0..6 {
+    text += ";port P{call}"
+    for grade in ["F", "G"] {
+      text += ";sells {grade} at {rng.between(500, 700)} fee {rng.below(5000)}"
+      text += " test {rng.below(5)} days"
+    }
+
+    days = rng.between(3, 10)
+    text += ";leg {days} days burns {days * rng.between(40, 70)} t F"
+    if rng.chance(0.4) { text += ";leg 2 days burns {rng.between(40, 120)} t G" }
+  }
+
+  voyage_of(text + ";port End")
+}

@@ -1,0 +1,34 @@
+import ./bill { total_cost }
+import ./exact_search { ExactSearch }
+import ./logbook { sail }
+import ./model { least_cents }
+import ./samples { medium_voyage, small_voyage }
+import ./schedule { plan_for }
+import ./voyage { Voyage }
+
+// Returns the cost of what annealing finds alone, having checked that it's safe and priced right.
+fn annealed_cents(voyage: Voyage, work: Int) -> Int? {
+  var best: Solution? = none, rng = random.new(7)
+  anneal(Problem(voyage), edit best, edit rng, work)
+  solution = try best
+  expect total_cost(sail(voyage, plan_for(voyage, solution.layout))).units == solution.cents
+  solution.cents
+}
+
+test "what annealing finds is safe, and no cheaper than the model allows" (seed: u64) {
+  voyage = small_voyage(seed)
+  if annealed_cents(voyage, 50_000) is some(cents) {
+    expect least_cents(voyage) is some(least) and least <= cents
+  }
+}
+
+// These are too large for the model, so each search is the other's check.
+test "in real tons, annealing comes within 1% of the exact search and never beats it" {
+  set_time_limit(120s)
+  voyage = medium_voyage(u64(each(0..12)))
+  problem = Problem(voyage)
+  var exact = ExactSearch(problem), best: Solution? = none
+  exact.run(problem, edit best, Int.max_value())
+  least = best?.cents else panic("these voyages have plans")
+  expect annealed_cents(voyage, 20_000_000) is some(cents) and least <= cents <= least + least / 100
+}
