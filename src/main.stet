@@ -2,8 +2,9 @@
 import cli
 import io
 import system
-import ./planner { NoPlan, plan_voyage }
-import ./report { report }
+import ./planner { plan_voyage }
+import ./report { explain, report }
+import ./voyage { Voyage }
 import ./voyage_file { Mistake }
 
 // This much work takes about a second.
@@ -19,11 +20,10 @@ data Options {
 
 Options is cli.Cli { file as "FILE", effort as "--effort N" }
 
-fn run(options: Options) {
-  bytes = io.reader_or_stdin(options.file.path()).read_all()
+fn read_voyage(file: cli.FileOrDash) -> Voyage {
+  bytes = io.reader_or_stdin(file.path()).read_all()
   text = bytes.utf8() else fail Mistake { line: none, message: "the file isn't UTF-8 text" }
-  planned = plan_voyage(voyage_file.parse(text), options.effort * work_per_effort)
-  Console.print(report(planned).trim_end())
+  voyage_file.parse(text)
 }
 
 fn complain(exit_code: u8, message: Str) -> u8 {
@@ -32,16 +32,21 @@ fn complain(exit_code: u8, message: Str) -> u8 {
 
 fn main() -> u8 {
   options = cli.read<Options>("refuel") catch e { return cli.report(e) }
-  run(options) catch failure {
+  voyage = read_voyage(options.file) catch failure {
     return match failure {
       io.Error(e) => complain(2, "{e}")
       Mistake(e) =>
         complain(2, if e.line is some(line) { "line {line}: {e.message}" } else { e.message })
-      NoPlan(:impossible) => complain(1, "there is no safe plan")
-      NoPlan(:gave_up) =>
-        complain(3, "no plan was found, but there may be one: try a higher --effort")
     }
   }
 
+  planned = plan_voyage(voyage, options.effort * work_per_effort) catch failure {
+    return match failure {
+      :impossible(obstacle) => complain(1, explain(voyage, obstacle))
+      :gave_up => complain(3, "no plan was found, but there may be one: try a higher --effort")
+    }
+  }
+
+  Console.print(report(planned).trim_end())
   0
 }

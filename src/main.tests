@@ -68,10 +68,19 @@ test "a voyage that needs nothing says so, and points out a grade that's never b
   })
 }
 
-test "a voyage with no safe plan exits with 1" with scenarios {
+fn refusal(leg: Str, cause: Str) -> CommandResult {
+  stderr = "refuel: no plan gets through leg {leg} with its reserve of 10 t: {cause}\n"
+  CommandResult { exit_code: 1, stderr }
+}
+
+test "a voyage with no safe plan exits with 1, and says where and why" with scenarios {
   with_tool(() => {
-    expect run_command("-", input: two_calls.replace("test 1 day", "test 3 days"))
-      == CommandResult { exit_code: 1, stderr: "refuel: there is no safe plan\n" }
+    expect run_command("-", input: two_calls.replace("test 1 day", "test 3 days")) == refusal(
+      "1 (toward Brava)",
+      "the HFO aboard falls 10 t short before any more can be bought and tested",
+    )
+    expect run_command("-", input: two_calls.replace("100 t", "49 t"))
+      == refusal("2 (toward Cruz)", "there aren't enough empty tanks to load the HFO in time")
   })
 }
 

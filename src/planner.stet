@@ -3,6 +3,7 @@ import random
 import ./annealing { anneal }
 import ./exact_search { ExactSearch }
 import ./logbook { Logbook, sail }
+import ./obstacle { Obstacle, find_obstacle }
 import ./problem { Problem, Solution }
 import ./schedule { plan_for }
 import ./voyage { Money, Voyage }
@@ -10,14 +11,18 @@ import ./voyage { Money, Voyage }
 // No plan costs less than `floor`. That's this plan's own cost if the search finished.
 pub data Planned { logbook: Logbook, floor: Money }
 
-pub type NoPlan = impossible | gave_up
+pub type NoPlan = impossible(Obstacle) | gave_up
 
 pub fn plan_voyage(voyage: Voyage, work: Int) -> Planned {
   claim if succeeds { result.logbook.voyage == voyage }
 
   problem = Problem(voyage)
   (exact, best) = search(problem, work)
-  solution = best else fail if exact.is_finished() { NoPlan.impossible } else { NoPlan.gave_up }
+  solution = best else {
+    if exact.is_finished() { fail NoPlan.impossible(find_obstacle(voyage, work)) }
+    fail NoPlan.gave_up
+  }
+
   logbook = sail(voyage, plan_for(voyage, solution.layout)) catch breach {
     panic("the search proposed a plan that breaks a rule: {breach}")
   }

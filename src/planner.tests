@@ -10,7 +10,7 @@ test "the bill is the model's least cost" (seed: u64) {
     planned = plan_voyage(voyage, plenty)
     expect total_cost(planned.logbook).units == cents and planned.floor.units == cents
   } else {
-    expect plan_voyage(voyage, plenty) fails :impossible
+    expect plan_voyage(voyage, plenty) fails :impossible(_)
   }
 }
 

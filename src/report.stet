@@ -3,6 +3,7 @@ import unicode
 import ./balance { balance_of }
 import ./bill { deliveries, total_cost }
 import ./logbook { Contents, Logbook }
+import ./obstacle { Obstacle }
 import ./passages { passages }
 import ./planner { Planned }
 import ./voyage { Money, Voyage }
@@ -16,6 +17,19 @@ pub fn report(planned: Planned) -> Text {
     burn_order(logbook),
     balances(logbook),
   ].join("\n")
+}
+
+pub fn explain(voyage: Voyage, obstacle: Obstacle) -> Text {
+  leg = voyage.legs[obstacle.leg]
+  grade = voyage.grades[leg.grade]
+  cause = match obstacle.cause {
+    :too_late(tons) =>
+      "the {grade} aboard falls {tons} t short before any more can be bought and tested"
+    :no_room => "there aren't enough empty tanks to load the {grade} in time"
+  }
+
+  "no plan gets through leg {obstacle.leg + 1} (toward {voyage.next_port(obstacle.day).name}) "
+    + "with its reserve of {leg.reserve} t: {cause}"
 }
 
 fn purchases(logbook: Logbook) -> Text {

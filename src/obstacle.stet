@@ -1,0 +1,46 @@
+// Explains a voyage that has no safe plan, by finding the leg where it goes wrong.
+import ./exact_search { ExactSearch }
+import ./problem { Problem, Solution }
+import ./voyage { Offer, Voyage }
+
+pub type Cause =
+  | too_late(tons_short: Int)  // The fuel aboard runs short before any delivery can be tested.
+  | no_room                    // With more empty tanks, there would be a plan.
+
+// No plan gets to the end of `leg`, which starts on `day`.
+pub data Obstacle { leg: Size, day: Int, cause: Cause }
+
+// The voyage has to be one with no plan. This finds the first leg that can't be finished, or a
+// later one if `work` isn't enough to settle it.
+pub fn find_obstacle(voyage: Voyage, work: Int) -> Obstacle {
+  var low = 0, high = voyage.legs.size - 1
+  while low < high {
+    middle = (low + high) / 2
+    if has_no_plan(Problem(as_far_as(voyage, middle)), work / 8) {
+      high = middle
+    } else {
+      low = middle + 1
+    }
+  }
+
+  problem = Problem(as_far_as(voyage, high))
+  grade = voyage.legs[high].grade
+  tons_short = problem.demands[grade].needed_before(problem.horizon(grade, 0))
+  Obstacle {
+    leg: high,
+    day: voyage.legs[..high].sum(leg => leg.days),
+    cause: if tons_short > 0 { :too_late(tons_short) } else { :no_room },
+  }
+}
+
+// Makes all fuel free too, so that a search ends at the first plan that it finds.
+fn as_far_as(voyage: Voyage, last_leg: Size) -> Voyage {
+  offers = voyage.offers.map(offer => Offer { ..offer, price: 0, fee: 0 })
+  Voyage { ..voyage, offers, legs: voyage.legs[..last_leg + 1] }
+}
+
+fn has_no_plan(problem: Problem, work: Int) -> Bool {
+  var search = ExactSearch(problem), best: Solution? = none
+  search.run(problem, edit best, work)
+  best is none and search.is_finished()
+}
