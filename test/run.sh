@@ -1,0 +1,41 @@
+#!/bin/sh
+# Tests the exit codes of the built program, $PROGRAM. It runs in an empty folder.
+set -e
+
+# Runs the program, and checks its exit code and that it prints some text.
+expect() {
+  expected_code=$1
+  text=$2
+  shift 2
+  code=0
+  "$PROGRAM" "$@" > out 2>&1 || code=$?
+  if [ "$code" != "$expected_code" ] || ! grep -qF -- "$text" out; then
+    echo "$*: expected exit code $expected_code and '$text', but got $code: $(cat out)"
+    exit 1
+  fi
+}
+
+# Prints a voyage on which every amount is at its limit, given its legs and the days in each.
+largest() {
+  printf 'reserve 0 t\ntank A 100000 t\n'
+  for _ in $(seq "$1"); do
+    printf 'port P\nsells F at 100000000 fee 100000000 test 0 days\n'
+    printf 'leg %s days burns 100000 t F\n' "$2"
+  done
+  echo 'port End'
+}
+
+largest 50 73 > long
+expect 0 'Total cost 500,005,000,000,000.00. No plan costs less.' long
+
+sed 's/reserve 0 t/reserve 1 t/' long > impossible
+expect 1 'no plan gets through leg 1' impossible
+
+printf 'tank \377 5 t\n' > binary
+expect 2 "the file isn't UTF-8 text" binary
+expect 2 'no such file or folder' missing
+expect 0 usage --help
+
+# This has a plan, but far too many ports to find it in a second.
+largest 3650 1 > longest
+expect 3 'no plan was found, but there may be one' longest --effort 1
