@@ -8,6 +8,15 @@ pub data Balance { start: Int, bought: Int, burned: Int, left: Int }
 
 pub fn balance_of(logbook: Logbook, grade: Size) -> Balance {
   claim result.start + result.bought - result.burned == result.left
+  claim result.start
+    == logbook.voyage.tanks.sum(tank => if tank.fuel?.grade == grade { tank.tons } else { 0 })
+  claim result.burned == logbook.sea_days.sum(day => if day.grade == grade { day.tons } else { 0 })
+  claim result.left
+    == logbook.mornings[logbook.sea_days.size].sum(contents => if contents.fuel?.grade == grade {
+      contents.tons
+    } else {
+      0
+    })
 
   proof balances_after(logbook, grade, logbook.sea_days.size)
   Balance {

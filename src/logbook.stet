@@ -34,6 +34,7 @@ pub type Logbook {
   pub readonly sea_days: List<SeaDay>,
   pub readonly mornings: List<List<Contents>>,
 }
+  claim @sea_days == @voyage.sea_days()
   claim is_safe(@voyage, @plan, @sea_days)
   claim @mornings.size == @sea_days.size + 1
   claim every day in 0..@mornings.size { is_state_on(@voyage, @plan, day, @mornings[day]) }

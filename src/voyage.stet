@@ -64,6 +64,7 @@ pub fn Leg.sea_days(self) -> List<SeaDay> {
 }
 
 pub fn Voyage.sea_days(self) -> List<SeaDay> {
+  claim result == @legs.flat_map(leg => leg.sea_days())
   claim result.size == @legs.sum(leg => leg.days)
   claim result.sum(day => day.tons) == @legs.sum(leg => leg.tons)
 
