@@ -15,3 +15,12 @@
 5. Starting fuel plus purchases minus consumption equals final fuel, to the ton.
 6. The bill is right: fuel is bought only where it's sold, at its price, with one fee for each delivery.
 7. I'm never told that a plan is the cheapest, or that there's no plan, unless that's so.
+
+## Other rules
+- A call takes no time. Fuel is delivered at the start of the day of arrival, and its test is counted from then, so fuel with a test of 0 days is usable at once.
+- A leg's consumption is spread evenly over its days, with the running total rounded up to a whole ton.
+- A tank is empty only at 0 t. Fuel is never pumped between tanks or off the ship, and every test is taken to pass.
+- One delivery may fill several tanks, for one fee. Nothing is bought at the last port.
+- The tank that will be refilled soonest is burned first, then the oldest tested fuel, and then the lowest tank.
+- A tank's name and a grade are one word each, and their case is ignored. A grade that no leg burns is never bought, and the balance points it out, in case it's misspelled.
+- With no safe plan, the leg that's named is the first that can't be finished, or a later one if the effort ran out before that was settled.
