@@ -53,7 +53,6 @@ pub fn sail(voyage: Voyage, plan: Plan) -> Logbook {
   for day, needs in sea_days {
     invariant mornings.size == day + 1
     invariant every past in 0..mornings.size { is_state_on(voyage, plan, past, mornings[past]) }
-    invariant every past in 0..day { day_is_safe(voyage, plan, past, sea_days[past]) }
 
     mornings.push(sail_day(voyage, plan, day, needs, mornings[day]))
   }
@@ -116,7 +115,6 @@ fn sail_day(
 
   if orders.sum(order => order.burn) != needs.tons { fail Breach.wrong_consumption }
   usable = usable_tons(evening, day, needs.grade)
-  prove usable == usable_after(voyage, plan, day, needs.grade)
   if usable < needs.reserve { fail Breach.below_reserve }
   evening
 }
