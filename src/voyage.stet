@@ -52,8 +52,21 @@ pub fn Leg.sea_days(self) -> List<SeaDay> {
   claim result.size == @days and result.sum(day => day.tons) == @tons
   claim every day in result { day.grade == @grade and day.reserve == @reserve }
 
+  // The running total is never behind a ship that burns at a steady rate, nor a whole ton ahead.
+  claim every elapsed in 0..=@days {
+    0 <= result[..elapsed].sum(day => day.tons) * @days - @tons * elapsed < @days
+  }
+
+  // So no two days differ by more than a ton.
+  claim every day in result { @tons / @days <= day.tons <= @tons / @days + 1 }
+
   var days = List<SeaDay>()
   for day in 0..@days {
+    invariant days.size == day
+    invariant every elapsed in 0..=day {
+      0 <= days[..elapsed].sum(each => each.tons) * @days - @tons * elapsed < @days
+    }
+
     invariant days.sum(each => each.tons) == @burned_after(day)
 
     tons = @burned_after(day + 1) - @burned_after(day)
