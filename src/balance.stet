@@ -1,7 +1,7 @@
 // The fuel account of a voyage. Each figure is added up from its own source, and none is worked out
 // from the others.
 import ./logbook { Contents, Logbook }
-import ./plan { Order }
+import ./plan { Order, tons_bought }
 import ./voyage { SeaDay, Tons, Voyage }
 
 pub data Balance { start: Int, bought: Int, burned: Int, left: Int }
@@ -10,6 +10,7 @@ pub fn balance_of(logbook: Logbook, grade: Size) -> Balance {
   claim result.start + result.bought - result.burned == result.left
   claim result.start
     == logbook.voyage.tanks.sum(tank => if tank.fuel?.grade == grade { tank.tons } else { 0 })
+  claim result.bought == tons_bought(logbook.voyage, logbook.plan, grade)
   claim result.burned == logbook.sea_days.sum(day => if day.grade == grade { day.tons } else { 0 })
   claim result.left
     == logbook.mornings[logbook.sea_days.size].sum(contents => if contents.fuel?.grade == grade {

@@ -78,6 +78,16 @@ pub spec fn is_safe(voyage: Voyage, plan: Plan, sea_days: [SeaDay]) -> Bool {
     and every day in 0..sea_days.size { day_is_safe(voyage, plan, day, sea_days[day]) }
 }
 
+// All the tons of a grade that the plan puts into any tank, on any day.
+pub spec fn tons_bought(voyage: Voyage, plan: Plan, grade: Int) -> Int {
+  plan.days.sum(orders => orders.sum(order => tons_of_grade(voyage, order, grade)))
+}
+
+pub spec fn tons_of_grade(voyage: Voyage, order: Order, grade: Int) -> Int {
+  fill = order.fill else return 0
+  if voyage.offers.get(fill.offer)?.grade == grade { fill.tons } else { 0 }
+}
+
 // The harm that the rules are there to prevent: no tank ever spills, or gives fuel that it lacks.
 pub proof fn no_tank_spills_or_goes_below_empty(
   voyage: Voyage,
