@@ -1,15 +1,31 @@
 // What a plan buys, and what that costs.
+part proofs/bill
+
 import ./logbook { Logbook }
-import ./plan { Order, order_for }
-import ./voyage { Money, Offer, Tons }
+import ./plan { Fill, Order, Plan, cents_due, tons_bought, tons_from, tons_of_grade, tons_of_offer }
+import ./voyage { Money, Offer, Tons, Voyage }
 
 // `number` is the offer's position in the voyage. `fills` has each tank that the delivery goes
 // into, with its tons.
 pub data Delivery { number: Size, offer: Offer, fills: List<(Size, Tons)> }
 
-pub fn Delivery.tons(self) -> Int { @fills.sum(((_, tons)) => tons) }
+pub fn Delivery.tons(self) -> Int {
+  claim result == tons_in(self)
 
-pub fn Delivery.cost(self) -> Money { @offer.price * @tons() + @offer.fee }
+  @fills.sum(((_, tons)) => tons)
+}
+
+pub fn Delivery.cost(self) -> Money {
+  claim result.units == cents_for(self)
+
+  @offer.price * @tons() + @offer.fee
+}
+
+spec fn tons_in(delivery: Delivery) -> Int { delivery.fills.sum(fill => fill.1) }
+
+spec fn cents_for(delivery: Delivery) -> Int {
+  tons_in(delivery) * delivery.offer.price.units + delivery.offer.fee.units
+}
 
 // Whether this is one of the voyage's offers, with just the fills that the plan takes from it.
 spec fn is_delivered(logbook: Logbook, delivery: Delivery) -> Bool {
@@ -29,6 +45,14 @@ spec fn are_fills_from(orders: [Order], offer: Int, fills: [(Size, Tons)]) -> Bo
     and every at in 1..fills.size { fills[at - 1].0 < fills[at].0 }
 }
 
+spec fn is_listed(listed: [Delivery], day: Int, tank: Size, fill: Fill) -> Bool {
+  any delivery in listed {
+    delivery.number == fill.offer
+      and delivery.offer.day == day
+      and delivery.fills.has((tank, fill.tons))
+  }
+}
+
 pub fn deliveries(logbook: Logbook) -> List<Delivery> {
   // Nothing is listed that the plan doesn't buy.
   claim every delivery in result { is_delivered(logbook, delivery) }
@@ -39,18 +63,30 @@ pub fn deliveries(logbook: Logbook) -> List<Delivery> {
   // Every fill is listed, on its day.
   claim every day, orders in logbook.plan.days {
     every tank, order in orders {
-      if order.fill is some(fill) {
-        any delivery in result {
-          delivery.number == fill.offer
-            and delivery.offer.day == day
-            and delivery.fills.has((tank, fill.tons))
-        }
-      }
+      if order.fill is some(fill) { is_listed(result, day, tank, fill) }
     }
   }
 
+  // The tons listed for a grade are what the balance calls "Bought".
+  claim every grade: Size {
+    result.sum(delivery => if delivery.offer.grade == grade { tons_in(delivery) } else { 0 })
+      == tons_bought(logbook.voyage, logbook.plan, grade)
+  } by {
+    bought_by_offer(logbook.voyage, logbook.plan, grade)
+  }
+
+  // The deliveries cost what's due for the plan.
+  claim result.sum(delivery => cents_for(delivery)) == total_cents(logbook)
+
   var bought = List<Delivery>()
   for number, offer in logbook.voyage.offers {
+    invariant every grade: Size {
+      bought.sum(delivery => if delivery.offer.grade == grade { tons_in(delivery) } else { 0 })
+        == range_list(0, number).sum(each => supplied(logbook.voyage, logbook.plan, each, grade))
+    }
+
+    invariant bought.sum(delivery => cents_for(delivery))
+      == range_list(0, number).sum(each => cents_due(logbook.voyage, logbook.plan, each))
     invariant every delivery in bought {
       delivery.number < number and is_delivered(logbook, delivery)
     }
@@ -58,16 +94,11 @@ pub fn deliveries(logbook: Logbook) -> List<Delivery> {
     invariant every at in 1..bought.size { bought[at - 1].number < bought[at].number }
     invariant every day, orders in logbook.plan.days {
       every tank, order in orders {
-        if order.fill is some(fill) and fill.offer < number {
-          any delivery in bought {
-            delivery.number == fill.offer
-              and delivery.offer.day == day
-              and delivery.fills.has((tank, fill.tons))
-          }
-        }
+        if order.fill is some(fill) and fill.offer < number { is_listed(bought, day, tank, fill) }
       }
     }
 
+    proof taken_on_its_day(logbook, number, logbook.plan.days.size)
     orders = logbook.plan.days.get(offer.day) else continue  // The voyage ends at this port.
     fills = fills_from(orders, number)
     if not fills.is_empty() { bought.push(Delivery { number, offer, fills }) }
@@ -78,6 +109,8 @@ pub fn deliveries(logbook: Logbook) -> List<Delivery> {
 
 fn fills_from(orders: [Order], offer: Size) -> List<(Size, Tons)> {
   claim are_fills_from(orders, offer, result)
+  claim result.sum(fill => fill.1) == orders.sum(order => tons_of_offer(order, offer))
+  claim result.sum(fill => fill.1) >= result.size
 
   var fills = List<(Size, Tons)>()
   for tank, order in orders {
@@ -89,4 +122,14 @@ fn fills_from(orders: [Order], offer: Size) -> List<(Size, Tons)> {
   fills
 }
 
-pub fn total_cost(logbook: Logbook) -> Money { deliveries(logbook).sum(each => each.cost()) }
+// What's due for all of the voyage's offers, worked out from the plan and not from the list above.
+pub spec fn total_cents(logbook: Logbook) -> Int {
+  range_list(0, logbook.voyage.offers.size)
+    .sum(offer => cents_due(logbook.voyage, logbook.plan, offer))
+}
+
+pub fn total_cost(logbook: Logbook) -> Money {
+  claim result.units == total_cents(logbook)
+
+  deliveries(logbook).sum(each => each.cost())
+}

@@ -88,6 +88,22 @@ pub spec fn tons_of_grade(voyage: Voyage, order: Order, grade: Int) -> Int {
   if voyage.offers.get(fill.offer)?.grade == grade { fill.tons } else { 0 }
 }
 
+// All the tons that the plan takes from one offer, into any tank and on any day.
+pub spec fn tons_from(plan: Plan, offer: Int) -> Int {
+  plan.days.sum(orders => orders.sum(order => tons_of_offer(order, offer)))
+}
+
+pub spec fn tons_of_offer(order: Order, offer: Int) -> Int {
+  if order.fill is some(fill) and fill.offer == offer { fill.tons } else { 0 }
+}
+
+// Each ton costs its offer's price, and an offer's fee is due once if anything is taken from it.
+pub spec fn cents_due(voyage: Voyage, plan: Plan, number: Int) -> Int {
+  offer = voyage.offers.get(number) else return 0
+  tons = tons_from(plan, number)
+  if tons > 0 { tons * offer.price.units + offer.fee.units } else { 0 }
+}
+
 // The harm that the rules are there to prevent: no tank ever spills, or gives fuel that it lacks.
 pub proof fn no_tank_spills_or_goes_below_empty(
   voyage: Voyage,
