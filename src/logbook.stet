@@ -4,7 +4,7 @@ import ./plan {
   Order, Plan, burn_is_safe, day_is_safe, fill_is_safe, is_safe, last_fuel, level, order_for,
   tons_filled, usable_after,
 }
-import ./voyage { Fuel, SeaDay, Tons, Voyage }
+import ./voyage { Fuel, SeaDay, Tons, Voyage, follows_legs }
 
 // An empty tank still names the last fuel that it held.
 pub data Contents { tons: Tons, fuel: Fuel? }
@@ -35,6 +35,7 @@ pub type Logbook {
   pub readonly mornings: List<List<Contents>>,
 }
   claim @sea_days == @voyage.sea_days()
+  claim follows_legs(@sea_days, @voyage.legs)
   claim is_safe(@voyage, @plan, @sea_days)
   claim @mornings.size == @sea_days.size + 1
   claim every day in 0..@mornings.size { is_state_on(@voyage, @plan, day, @mornings[day]) }

@@ -76,13 +76,34 @@ pub fn Leg.sea_days(self) -> List<SeaDay> {
   days
 }
 
+// Whether the days from `first_day` on burn all of this leg, in its grade and with its reserve.
+pub spec fn is_leg_at(days: [SeaDay], first_day: Int, leg: Leg) -> Bool {
+  0 <= first_day <= days.size - leg.days
+    and days[first_day..first_day + leg.days].sum(day => day.tons) == leg.tons
+    and every day in first_day..first_day + leg.days {
+      days[day].grade == leg.grade and days[day].reserve == leg.reserve
+    }
+}
+
+// Whether each leg's days come right after those of the legs before it.
+pub spec fn follows_legs(days: [SeaDay], legs: [Leg]) -> Bool {
+  every number, leg in legs { is_leg_at(days, legs[..number].sum(each => each.days), leg) }
+}
+
 pub fn Voyage.sea_days(self) -> List<SeaDay> {
   claim result == @legs.flat_map(leg => leg.sea_days())
   claim result.size == @legs.sum(leg => leg.days)
   claim result.sum(day => day.tons) == @legs.sum(leg => leg.tons)
+  claim follows_legs(result, @legs)
 
   var days = List<SeaDay>()
-  for leg in @legs { days.append(leg.sea_days()) }
+  for number, leg in @legs {
+    invariant days.size == @legs[..number].sum(each => each.days)
+    invariant follows_legs(days, @legs[..number])
+
+    days.append(leg.sea_days())
+  }
+
   days
 }
 
