@@ -37,6 +37,18 @@ pub data Voyage {
   legs: List<Leg>,
 }
 
+// The ship calls only between legs, fuel is sold only at a call, and both are listed in order.
+pub spec fn Voyage.is_in_order(self) -> Bool {
+  every port in @ports {
+    any done in 0..=@legs.size { port.day == @legs[..done].sum(leg => leg.days) }
+  }
+    and every offer in @offers {
+      any port in @ports { port.day == offer.day }
+    }
+    and every at in 1..@ports.size { @ports[at - 1].day < @ports[at].day }
+    and every at in 1..@offers.size { @offers[at - 1].day <= @offers[at].day }
+}
+
 pub fn Offer.fuel(self) -> Fuel { Fuel { grade: @grade, tested_on: @day + @test_days } }
 
 // The port that the ship is heading for on a day at sea.

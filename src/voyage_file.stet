@@ -11,8 +11,19 @@ type BadLine { message: Text }
 
 // The voyage so far. `day` is the day that it has reached.
 type Reader { voyage: Voyage, reserve: Tons? = none, day: Days = 0 }
+  claim @voyage.is_in_order()
+  claim @day == @voyage.legs.sum(leg => leg.days)
+  claim every port in @voyage.ports { port.day <= @day }
+  claim if @voyage.ports.is_empty() { @day == 0 } else { @voyage.ports[0].day == 0 }
 
 pub fn parse(text: Str) -> Voyage {
+  claim if succeeds { result.is_in_order() }
+
+  // The voyage starts and ends in port, so the first and last levels are printed.
+  claim if succeeds {
+    result.ports.first()?.day == 0 and result.ports.last()?.day == result.legs.sum(leg => leg.days)
+  }
+
   var reader = Reader { voyage: Voyage { grades: [], tanks: [], ports: [], offers: [], legs: [] } }
   for index, line in text.trim_prefix("\u{feff}").lines() {
     (before_comment, _) = line.cut('#')
@@ -114,9 +125,10 @@ fn Reader.read_leg(edit self, words: [Str]) {
   days = read_days(length)
   if days == 0 { fail bad("a leg takes at least 1 day") }
   if @voyage.ports.is_empty() { fail bad("the first leg has no port before it") }
-  @day = Days.of(@day + days) else fail bad("the voyage takes more than {max_days} days")
+  arrival = Days.of(@day + days) else fail bad("the voyage takes more than {max_days} days")
   leg = Leg { days, grade: @read_grade(grade), tons: read_tons(tons), reserve }
   @voyage.legs.push(leg)
+  @day = arrival
 }
 
 // A grade keeps the spelling that it first had.
