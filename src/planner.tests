@@ -1,17 +1,42 @@
 import ./bill { total_cost }
+import ./linear_model
 import ./model { least_cents }
-import ./samples { small_voyage }
+import ./samples { medium_voyage, small_voyage, varied_voyage }
 
 const plenty = 1_000_000_000
 
-test "the bill is the model's least cost" (seed: u64) {
-  voyage = small_voyage(seed)
-  if least_cents(voyage) is some(cents) {
+fn expect_least_cost(voyage: Voyage, least: Int?) {
+  if least is some(cents) {
     planned = plan_voyage(voyage, plenty)
     expect total_cost(planned.logbook).units == cents and planned.floor.units == cents
   } else {
     expect plan_voyage(voyage, plenty) fails :impossible(_)
   }
+}
+
+test "the bill is the model's least cost" (seed: u64) {
+  voyage = small_voyage(seed)
+  expect_least_cost(voyage, least_cents(voyage))
+}
+
+// The seeds are fixed, since the linear model is very slow on about one such voyage in a thousand.
+test "in real tons and cents, the bill is the linear model's least cost" {
+  set_time_limit(120s)
+  var planned = 0
+  for seed in 600..1200 {
+    voyage = varied_voyage(u64(seed), 3 + seed % 3)
+    least = linear_model.least_cents(voyage)
+    expect_least_cost(voyage, least)
+    planned += Int(least is not none)
+  }
+
+  expect 300 <= planned <= 480  // Many have a plan, and many don't.
+}
+
+test "with six ports that each sell both grades, the bill is the linear model's least cost" {
+  set_time_limit(120s)
+  voyage = medium_voyage(u64(each(0..6)))
+  expect_least_cost(voyage, linear_model.least_cents(voyage))
 }
 
 test "a search that's cut short never says more than it knows" (seed: u64, work: u16) {

@@ -1,7 +1,7 @@
 // Voyages for the tests.
 import random
 import ./layout { Layout }
-import ./voyage { Voyage }
+import ./voyage { Money, Voyage }
 import ./voyage_file
 
 // Reads a voyage whose lines are separated by semicolons or line breaks.
@@ -59,6 +59,41 @@ pub fn medium_voyage(seed: u64) -> Voyage {
     days = rng.between(3, 10)
     text += ";leg {days} days burns {days * rng.between(40, 70)} t F"
     if rng.chance(0.4) { text += ";leg 2 days burns {rng.between(40, 120)} t G" }
+  }
+
+  voyage_of(text + ";port End")
+}
+
+// A voyage for the linear model, with up to 7 tanks of a few tons or of thousands, up to three
+// grades, and prices in cents. A port may sell nothing, or one grade several times.
+pub fn varied_voyage(seed: u64, port_count: Int) -> Voyage {
+  var rng = random.new(seed)
+  tankful = [6, 300, 900, 9_000][rng.below(4)]
+  grade_count = rng.between(1, 3)
+  var text = "reserve {rng.below(tankful / 4 + 1)} t", size = tankful
+  for tank in 0..rng.between(grade_count + 2, grade_count + 4) {
+    if rng.chance(0.6) { size = rng.between(tankful / 3, tankful) }  // Or it's like the last one.
+    held = if tank < grade_count or rng.chance(0.3) { rng.between(size / 2, size) } else { 0 }
+    text += ";tank T{tank} {size} t holds {held} t G{tank % grade_count}"
+    if tank >= grade_count and rng.chance(0.5) { text += " test {rng.between(1, 12)} days" }
+  }
+
+  // Narrow ranges make near ties, where a cent decides.
+  price_range = [3, 30_000][rng.below(2)]
+  fee_range = [1, 100, 10_000 * tankful][rng.below(3)]
+  for call in 0..port_count {
+    text += ";port P{call}"
+    for _ in 0..if rng.chance(0.15) { 0 } else { rng.between(1, grade_count + 1) } {
+      price = Money.units(50_000 + rng.below(price_range))
+      text += ";sells G{rng.below(grade_count)} at {price} fee {Money.units(rng.below(fee_range))}"
+      text += " test {rng.below(5)} days"
+    }
+
+    for _ in 0..if rng.chance(0.3) { 2 } else { 1 } {
+      tons = rng.below(if call == 0 { tankful / 2 } else { tankful })
+      text += ";leg {rng.between(2, 9)} days burns {tons} t G{rng.below(grade_count)}"
+      if rng.chance(0.15) { text += " reserve {rng.below(tankful / 2)} t" }
+    }
   }
 
   voyage_of(text + ";port End")
