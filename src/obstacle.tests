@@ -1,5 +1,7 @@
+import ./linear_model
 import ./model { least_cents }
-import ./samples { small_voyage, voyage_of }
+import ./samples { small_voyage, varied_voyage, voyage_of }
+import ./voyage { Fuel, Tank, Tons, max_tons }
 
 const plenty = 1_000_000_000
 
@@ -9,6 +11,56 @@ test "the obstacle is the first leg that the model can't finish" (seed: u64) {
   leg = find_obstacle(voyage, plenty).leg
   expect least_cents(Voyage { ..voyage, legs: voyage.legs[..leg] }) is not none
   expect least_cents(Voyage { ..voyage, legs: voyage.legs[..leg + 1] }) is none
+}
+
+// Whether the linear model can sail the first `legs` legs. It's quicker if fuel is free.
+fn can_sail(voyage: Voyage, legs: Size) -> Bool {
+  offers = voyage.offers.map(offer => Offer { ..offer, price: 0, fee: 0 })
+  linear_model.least_cents(Voyage { ..voyage, offers, legs: voyage.legs[..legs] }) is not none
+}
+
+// Adds a huge empty tank for each grade, and a tank with some tested fuel.
+fn with_room_and_fuel(voyage: Voyage, grade: Size, tons: Tons) -> Voyage {
+  var tanks = voyage.tanks + voyage.grades.map(name => Tank { name, capacity: max_tons })
+  if tons > 0 {
+    tanks.push(Tank { name: "more", capacity: tons, tons, fuel: Fuel { grade, tested_on: 0 } })
+  }
+
+  Voyage { ..voyage, tanks }
+}
+
+// No plan gets through the leg, and just what the cause says is missing would get one through.
+fn expect_true(voyage: Voyage, obstacle: Obstacle) {
+  legs = obstacle.leg + 1
+  grade = voyage.legs[obstacle.leg].grade
+  expect not can_sail(voyage, legs)
+  match obstacle.cause {
+    :no_room => expect can_sail(with_room_and_fuel(voyage, grade, 0), legs)
+    :too_late(tons) => {
+      expect can_sail(with_room_and_fuel(voyage, grade, tons), legs)
+      expect not can_sail(with_room_and_fuel(voyage, grade, tons - 1), legs)
+    }
+  }
+}
+
+test "in real tons, the leg and its cause are true, even if the effort runs out" {
+  set_time_limit(120s)
+  var causes = List<Cause>(), named_later = 0
+  for seed in 600..900 {
+    voyage = varied_voyage(u64(seed), 3 + seed % 3)
+    if can_sail(voyage, voyage.legs.size) { continue }
+    first = find_obstacle(voyage, plenty)
+    expect can_sail(voyage, first.leg)
+    expect_true(voyage, first)
+    causes.push(first.cause)
+
+    hurried = find_obstacle(voyage, 0)
+    expect_true(voyage, hurried)
+    named_later += Int(hurried.leg > first.leg)
+  }
+
+  // The samples reach each case.
+  expect 20 <= causes.count(cause => cause is :no_room) <= causes.size - 20 and named_later > 0
 }
 
 const one_tank = """
