@@ -39,6 +39,9 @@ pub fn ExactSearch.is_finished(self) -> Bool { @branches.is_empty() }
 
 // The least that any plan can cost, in cents, given the best that has been found.
 pub fn ExactSearch.floor(self, best: Solution) -> Int {
+  claim result <= best.cents and every branch in @branches { result <= branch.floors.sum() }
+  claim result == best.cents or any branch in @branches { result == branch.floors.sum() }
+
   var floor = best.cents
   for branch in @branches { floor = min(floor, branch.floor()) }
   floor

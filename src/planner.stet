@@ -1,6 +1,7 @@
 // Finds the cheapest plan that it can, in a fixed amount of work.
 import random
 import ./annealing { anneal }
+import ./bill { total_cents, total_cost }
 import ./exact_search { ExactSearch }
 import ./logbook { Logbook, sail }
 import ./obstacle { Obstacle, find_obstacle }
@@ -9,7 +10,15 @@ import ./schedule { plan_for }
 import ./voyage { Money, Voyage }
 
 // No plan costs less than `floor`. That's this plan's own cost if the search finished.
-pub data Planned { logbook: Logbook, floor: Money }
+pub type Planned { pub readonly logbook: Logbook, pub readonly floor: Money }
+  claim @floor.units <= total_cents(@logbook)
+
+// The most that another plan could save.
+pub fn Planned.possible_saving(self) -> Money {
+  claim result.units == total_cents(@logbook) - @floor.units and result >= 0
+
+  total_cost(@logbook) - @floor
+}
 
 pub type NoPlan = impossible(Obstacle) | gave_up
 
@@ -27,7 +36,12 @@ pub fn plan_voyage(voyage: Voyage, work: Int) -> Planned {
     panic("the search proposed a plan that breaks a rule: {breach}")
   }
 
-  Planned { logbook, floor: Money.units(exact.floor(solution)) }
+  floor = Money.units(exact.floor(solution))
+  if floor > total_cost(logbook) {
+    panic("the search's lower bound is above its own plan's bill")
+  }
+
+  Planned { logbook, floor }
 }
 
 // The two searches take turns, each twice as long as the last, so that a small voyage ends early.

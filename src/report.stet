@@ -12,7 +12,7 @@ pub fn report(planned: Planned) -> Text {
   logbook = planned.logbook
   [
     purchases(logbook),
-    verdict(total_cost(logbook), planned.floor),
+    verdict(total_cost(logbook), planned.possible_saving()),
     tank_levels(logbook),
     burn_order(logbook),
     balances(logbook),
@@ -56,10 +56,10 @@ fn purchases(logbook: Logbook) -> Text {
   "PURCHASES\n" + unicode.format_table(rows, [:right, :left, :left, :right, :right, :right, :right])
 }
 
-fn verdict(cost: Money, floor: Money) -> Text {
-  if cost == floor { return "Total cost {money(cost)}. No plan costs less.\n" }
+fn verdict(cost: Money, saving: Money) -> Text {
+  if saving == 0 { return "Total cost {money(cost)}. No plan costs less.\n" }
   "Total cost {money(cost)}. This is the best plan found before the search stopped.\n"
-    + "Another could save at most {money(cost - floor)}. A higher --effort searches longer.\n"
+    + "Another could save at most {money(saving)}. A higher --effort searches longer.\n"
 }
 
 fn tank_levels(logbook: Logbook) -> Text {

@@ -1,0 +1,49 @@
+import ./linear_model
+import ./planner { plan_voyage }
+import ./samples { varied_voyage }
+
+test "the verdict gives the saving to the cent, and only a saving of 0 makes a plan the cheapest" {
+  expect verdict(1234.50, 0) == "Total cost 1,234.50. No plan costs less.\n"
+  expect verdict(1234.50, 0.01) == """
+    Total cost 1,234.50. This is the best plan found before the search stopped.
+    Another could save at most 0.01. A higher --effort searches longer.
+
+    """
+}
+
+// The amount that's printed after some words.
+fn cents_after(printed: Str, words: Str) -> Int {
+  (_, some(rest)) = printed.cut_text(words) else panic("the report lacks '{words}'")
+  (amount, _) = rest.cut_text(". ")
+  Money.read(amount.replace(",", ""))?.units else panic("'{amount}' isn't money")
+}
+
+test "the printed saving is never less than the linear model's plan would save" {
+  set_time_limit(120s)
+  var beaten = 0, exactly = 0
+  for seed in 600..1200 {
+    voyage = varied_voyage(u64(seed), 3 + seed % 3)
+    least = linear_model.least_cents(voyage) else continue
+    for doublings in 8..20 {
+      planned = plan_voyage(voyage, 1 << doublings) catch e {
+        expect e is :gave_up
+        continue
+      }
+
+      printed = report(planned)
+      saved = cents_after(printed, "Total cost ") - least
+      if printed.contains("No plan costs less") {
+        expect saved == 0
+        break
+      }
+
+      at_most = cents_after(printed, "Another could save at most ")
+      expect 0 <= saved <= at_most
+      beaten += Int(saved > 0)
+      exactly += Int(saved == at_most)
+    }
+  }
+
+  // The search often stopped on a dearer plan, and often a cent less would have been untrue.
+  expect beaten >= 20 and exactly >= 10
+}
