@@ -5,28 +5,84 @@ import os
 import random
 import re
 import subprocess
+from collections import namedtuple
+from dataclasses import dataclass, replace
 from decimal import Decimal
 
+Offer = namedtuple("Offer", "grade price fee test")
+Leg = namedtuple("Leg", "days tons grade reserve")
+Port = namedtuple("Port", "name offers legs")  # The legs are those to the next port.
 
-def make_voyage(seed, tank_count, port_count):
+
+@dataclass
+class Tank:
+    size: int
+    tons: int = 0
+    grade: str = "F"
+    tested_on: int = 0
+    is_starting_fuel: bool = True
+
+
+def plain_voyage(seed, tank_count, port_count):
     rng = random.Random(seed)
     sizes = [rng.randrange(400, 900) for _ in range(tank_count)]
-    # Each tank is [tons, grade, the day its test is back].
-    tanks = [[400, "F", 0], [400, "F", 0], [200, "G", 0]] + [[0, None, 0] for _ in sizes[3:]]
-    lines = [f"tank T{n} {size} t holds {tanks[n][0]} t {tanks[n][1] or 'F'}" for n, size in enumerate(sizes)]
-    offers, legs, day = {}, [], 0
-    for port in range(port_count):
-        lines.append(f"port P{port}")
-        for grade in "FG":
-            price, fee, test = Decimal(rng.randrange(50000, 90000)) / 100, rng.randrange(9000), rng.randrange(5)
-            offers[day, grade] = (price, fee, test)
-            lines.append(f"sells {grade} at {price} fee {fee} test {test} days")
+    tanks = [Tank(sizes[0], 400), Tank(sizes[1], 400), Tank(sizes[2], 200, "G")] + [Tank(size) for size in sizes[3:]]
+    ports = []
+    for number in range(port_count):
+        offers = [random_offer(rng, grade) for grade in "FG"]
         days = rng.randrange(3, 12)
-        leg = (days, days * rng.randrange(50, 80), "F", 120) if port % 4 < 3 else (3, 170, "G", 40)
-        lines.append("leg %d days burns %d t %s reserve %d t" % leg)
-        legs.append(leg)
-        day += leg[0]
-    return "\n".join(lines + ["port End"]), sizes, tanks, offers, legs
+        leg = Leg(days, days * rng.randrange(50, 80), "F", 120) if number % 4 < 3 else Leg(3, 170, "G", 40)
+        ports.append(Port(f"P{number}", offers, [leg]))
+    return tanks, ports + [Port("End", [], [])]
+
+
+# It invites the cases in AWKWARD_CASES, and its legs don't divide evenly into days.
+def awkward_voyage(seed, tank_count, port_count):
+    rng = random.Random(seed)
+    tanks = [Tank(900, 500, "F", 3), Tank(600, 450), Tank(300, 260, "G"), Tank(200, 150, "H", 9)]
+    tanks += [Tank(rng.randrange(300, 900)) for _ in range(tank_count - 4)]
+    ports = []
+    for number in range(port_count):
+        offers = [random_offer(rng, grade) for grade in "FGH"]
+        offers.append(Offer("X", 0, 0, 0))  # It's free, but no leg burns it.
+        if number % 4 == 1:  # This is cheap, but so slow that the other offer of F may be needed too.
+            offers.append(Offer("F", rng.randrange(300, 400), 500, rng.randrange(12, 16)))
+        days = rng.randrange(6, 12)
+        legs = [Leg(days, days * 60 + rng.randrange(days), "F", 120)]
+        if number % 2 == 1:
+            legs.append(Leg(3, rng.randrange(70, 130), rng.choice("GH"), 30))
+        if number % 5 == 3:
+            legs.append(Leg(2, 0, "G", 10))
+        ports.append(Port(f"Port {number}", [] if number % 4 == 2 else offers, legs))
+    return tanks, ports + [Port("End", [Offer("F", 0, 0, 0)], [])]
+
+
+AWKWARD_CASES = {
+    "starting fuel that waits for its test, and is then burned",
+    "a change of grade at sea",
+    "two deliveries of one grade at a port",
+    "a port that sells nothing",
+    "a leg that burns nothing",
+    "a delivery into several tanks",
+    "a tank that changes grade",
+}
+
+
+def random_offer(rng, grade):
+    return Offer(grade, Decimal(rng.randrange(50000, 90000)) / 100, rng.randrange(9000), rng.randrange(5))
+
+
+def plan(tanks, ports, effort):
+    lines = [
+        f"tank T{number} {tank.size} t holds {tank.tons} t {tank.grade} test {tank.tested_on} days"
+        for number, tank in enumerate(tanks)
+    ]
+    for port in ports:
+        lines.append(f"port {port.name}")
+        lines += ["sells %s at %s fee %s test %d days" % offer for offer in port.offers]
+        lines += ["leg %d days burns %d t %s reserve %d t" % leg for leg in port.legs]
+    command = [os.environ["PROGRAM"], "-", "--effort", str(effort)]
+    return subprocess.run(command, input="\n".join(lines), stdout=subprocess.PIPE, text=True, check=True).stdout
 
 
 def rows(section):
@@ -37,65 +93,118 @@ def money(text):
     return Decimal(text.replace(",", ""))
 
 
-def follow(report, sizes, tanks, offers, legs):
-    purchases, verdict, levels, burns, balances = report.split("\n\n")
-    levels = rows(levels)[1:]
-    passages = []  # The least usable fuel on each leg, and its draws as (day, tank, tons)
-    for row in rows(burns):
-        if len(row) == 8:
-            passages.append((int(row[4]), []))
-        passages[-1][1].append((int(row[-3]), int(row[-2][1:]), int(row[-1])))
+# Takes the report's rows one by one as it sails, and notes the awkward cases that it meets.
+class Engineer:
+    def __init__(self, report, tanks):
+        purchases, self.verdict, levels, burns, balances = report.split("\n\n")
+        self.purchases, self.levels, self.burns, self.balances = map(rows, (purchases, levels, burns, balances))
+        assert levels.splitlines()[1].split() == ["Day", "Port"] + [f"T{number}" for number in range(len(tanks))]
+        assert self.levels.pop(0) == ["size"] + [str(tank.size) for tank in tanks]
+        self.tanks = [replace(tank) for tank in tanks]
+        self.day, self.legs_sailed, self.cost, self.bought, self.met = 0, 0, 0, [], set()
 
-    def aboard(grade):
-        return sum(tank[0] for tank in tanks if tank[1] == grade)
+    def note(self, case, is_met):
+        if is_met:
+            self.met.add(case)
 
-    def expect_levels(moment):
-        cells = [f"{tons} {grade}{'*' * (tested > day)}" if tons else "-" for tons, grade, tested in tanks]
-        assert levels.pop(0)[-len(tanks) - 1:] == [moment] + cells
+    def expect_levels(self, *heading):
+        cells = [f"{t.tons} {t.grade}{'*' * (t.tested_on > self.day)}" if t.tons else "-" for t in self.tanks]
+        assert self.levels.pop(0) == [*heading, *cells]
 
-    start, bought, cost, day = {g: aboard(g) for g in "FG"}, {"F": 0, "G": 0}, 0, 0
-    assert len(passages) == len(legs)
-    for (days, tons, grade, reserve), (least_usable, draws) in zip(legs, passages):
-        expect_levels("arrive")
-        deliveries = [row for row in rows(purchases) if int(row[0]) == day]
-        for _, _, sold, total, _, _, charged, test_back, into in deliveries:
-            price, fee, test = offers[day, sold]
-            fills = [(int(tank), int(share)) for tank, share in re.findall(r"T(\d+): (\d+)", into)]
-            for tank, share in fills:
-                assert tanks[tank][0] == 0 and share <= sizes[tank]
-                tanks[tank] = [share, sold, day + test]
-            assert sum(share for _, share in fills) == int(total) and test_back == f"day {day + test}"
-            assert money(charged) == price * int(total) + fee
-            bought[sold] += int(total)
-            cost += money(charged)
-        if deliveries:
-            expect_levels("leave")
+    def call_at(self, port):
+        self.expect_levels(str(self.day), port.name, "arrive")
+        on_sale, grades = list(port.offers), []
+        while self.purchases and self.purchases[0][:2] == [str(self.day), port.name]:
+            grade, tons, price, fee, charged, test_back, into = self.purchases.pop(0)[2:]
+            offer = Offer(grade, money(price), money(fee), int(test_back.removeprefix("day ")) - self.day)
+            on_sale.remove(offer)  # This fails if it isn't sold here, or is charged twice.
+            self.load(offer, int(tons), into)
+            assert money(charged) == offer.price * int(tons) + offer.fee
+            self.cost += money(charged)
+            grades.append(grade)
+        if grades:
+            self.expect_levels("leave")
+        self.note("two deliveries of one grade at a port", len(set(grades)) < len(grades))
+        self.note("a port that sells nothing", port.legs and not port.offers)
+        self.note("a change of grade at sea", len({leg.grade for leg in port.legs if leg.tons}) > 1)
 
-        usable = []
-        feed = [(from_day, tank, ton == 0) for from_day, tank, share in draws for ton in range(share)]
-        assert len(feed) == tons
-        for ton, (from_day, tank, is_first) in enumerate(feed):
-            today = day + ton * days // tons
+    def load(self, offer, tons, into):
+        fills = [(int(number), int(share)) for number, share in re.findall(r"T(\d+): (\d+)", into)]
+        assert sum(share for _, share in fills) == tons
+        for number, share in fills:
+            tank = self.tanks[number]
+            assert tank.tons == 0 and 0 < share <= tank.size
+            self.note("a tank that changes grade", not tank.is_starting_fuel and tank.grade != offer.grade)
+            self.tanks[number] = Tank(tank.size, share, offer.grade, self.day + offer.test, False)
+        self.bought.append((offer.grade, tons))
+        self.note("a delivery into several tanks", len(fills) > 1)
+
+    def usable(self, grade, day):
+        return sum(tank.tons for tank in self.tanks if tank.grade == grade and tank.tested_on <= day)
+
+    def sail(self, leg, toward):
+        self.legs_sailed += 1
+        row = self.burns.pop(0)
+        assert row[:4] == [str(self.legs_sailed), toward.name, leg.grade, str(leg.reserve)]
+        draws = [row[5:]] if row[5:] else []
+        while self.burns and len(self.burns[0]) == 3:
+            draws.append(self.burns.pop(0))
+        feed = [(int(day), int(tank[1:]), ton == 0) for day, tank, tons in draws for ton in range(int(tons))]
+        assert len(feed) == leg.tons
+
+        usable = [self.usable(leg.grade, self.day)]
+        for ton, (from_day, number, is_first) in enumerate(feed):
+            today, tank = self.day + ton * leg.days // leg.tons, self.tanks[number]
             assert from_day == today or not is_first
-            assert tanks[tank][0] > 0 and tanks[tank][1] == grade and tanks[tank][2] <= today
-            tanks[tank][0] -= 1
-            usable.append(sum(t[0] for t in tanks if t[1] == grade and t[2] <= today))
-        assert least_usable == min(usable) >= reserve
-        day += days
+            assert tank.tons > 0 and tank.grade == leg.grade and tank.tested_on <= today
+            tank.tons -= 1
+            usable.append(self.usable(leg.grade, today))
+            has_waited = tank.is_starting_fuel and tank.tested_on > 0
+            self.note("starting fuel that waits for its test, and is then burned", has_waited)
+        assert int(row[4]) == min(usable) >= leg.reserve
+        self.note("a leg that burns nothing", leg.tons == 0)
+        self.day += leg.days
 
-    expect_levels("arrive")
-    assert money(re.match(r"Total cost (\S+)\. ", verdict)[1]) == cost
-    for row, grade in zip(rows(balances), "FG"):
-        burned = sum(leg[1] for leg in legs if leg[2] == grade)
-        assert row == [grade] + [str(n) for n in (start[grade], bought[grade], burned, aboard(grade))]
-        assert start[grade] + bought[grade] - burned == aboard(grade)
+    def expect_balances(self, first_tanks, ports):
+        legs = [leg for port in ports for leg in port.legs]
+        grades = {each.grade for each in first_tanks + legs + [offer for port in ports for offer in port.offers]}
+        assert sorted(row[0] for row in self.balances) == sorted(grades)
+        for grade, *figures in self.balances:
+            start, burned, final = (
+                sum(each.tons for each in items if each.grade == grade) for items in (first_tanks, legs, self.tanks)
+            )
+            bought = sum(tons for sold, tons in self.bought if sold == grade)
+            assert figures[:4] == [str(tons) for tons in (start, bought, burned, final)]
+            assert start + bought - burned == final
+            if any(leg.grade == grade for leg in legs):
+                assert figures[4:] == []
+            else:
+                assert figures[4:] == ["no leg burns it"] and bought == 0
 
-    saving = re.search(r"save at most (\S+)\. ", verdict)
-    assert not saving or 0 < money(saving[1]) < cost * Decimal("0.03"), verdict
+
+# Returns the cost, the most that another plan is said to save, and the awkward cases that were met.
+def follow(tanks, ports, effort):
+    print(f"{len(tanks)} tanks and {len(ports) - 1} ports")
+    engineer = Engineer(plan(tanks, ports, effort), tanks)
+    for number, port in enumerate(ports):
+        engineer.call_at(port)
+        for leg in port.legs:
+            engineer.sail(leg, ports[number + 1])
+    assert not (engineer.purchases or engineer.levels or engineer.burns)
+    engineer.expect_balances(tanks, ports)
+
+    verdict = engineer.verdict
+    assert money(re.match(r"Total cost (\S+)\. ", verdict)[1]) == engineer.cost
+    figure = re.search(r"save at most (\S+)\. ", verdict)
+    assert money(figure[1]) > 0 if figure else verdict.endswith("No plan costs less."), verdict
+    return engineer.cost, money(figure[1]) if figure else 0, engineer.met
 
 
-for seed, (tank_count, port_count) in enumerate([(5, 8), (6, 12), (8, 15), (12, 20), (10, 50)]):
-    text, *voyage = make_voyage(seed, tank_count, port_count)
-    print(f"{tank_count} tanks and {port_count} ports")
-    command = [os.environ["PROGRAM"], "-", "--effort", "2"]
-    follow(subprocess.run(command, input=text, stdout=subprocess.PIPE, text=True, check=True).stdout, *voyage)
+for seed, size in enumerate([(5, 8), (6, 12), (8, 15), (12, 20), (10, 50)]):
+    cost, saving, _ = follow(*plain_voyage(seed, *size), effort=2)
+    assert saving < cost * Decimal("0.03")
+
+met = set()
+for seed, size in enumerate([(6, 4), (7, 6), (7, 9), (8, 12), (10, 25)]):
+    met |= follow(*awkward_voyage(seed, *size), effort=1)[2]
+assert met == AWKWARD_CASES, f"no voyage had {AWKWARD_CASES - met}"
