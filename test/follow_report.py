@@ -68,6 +68,30 @@ AWKWARD_CASES = {
 }
 
 
+# Sails a random plan that buys each grade only at its lowest price, with no fee, and burns all that
+# it buys. The voyage is then written to fit, so no plan can cost less than that one.
+def voyage_with_known_cost(seed, tank_count, port_count):
+    rng = random.Random(seed)
+    lowest = {"F": Decimal("500.25"), "G": Decimal("700.10"), "H": Decimal("610.99")}
+    tanks = [Tank(rng.randrange(300, 900)) for _ in range(tank_count)]
+    aboard, ports, cost = [replace(tank) for tank in tanks], [], 0
+    for number in range(port_count):
+        offers = [Offer(grade, low + rng.randrange(1, 50), rng.randrange(900), 0) for grade, low in lowest.items()]
+        if number % 2 == 0:
+            offers += [Offer(grade, low, 0, 0) for grade, low in lowest.items()]
+            for tank in aboard:
+                if tank.tons == 0:
+                    tank.tons, tank.grade = tank.size, rng.choice("FGH")
+                    cost += tank.size * lowest[tank.grade]
+        legs, is_last = [], number == port_count - 1
+        for tank in aboard if is_last else rng.sample(aboard, 2):
+            tons = tank.tons if is_last or rng.random() < 0.7 else rng.randint(0, tank.tons)
+            legs.append(Leg(2, tons, tank.grade, 0))
+            tank.tons -= tons
+        ports.append(Port(f"P{number}", offers, legs))
+    return tanks, ports + [Port("End", [], [])], cost
+
+
 def random_offer(rng, grade):
     return Offer(grade, Decimal(rng.randrange(50000, 90000)) / 100, rng.randrange(9000), rng.randrange(5))
 
@@ -208,3 +232,12 @@ met = set()
 for seed, size in enumerate([(6, 4), (7, 6), (7, 9), (8, 12), (10, 25)]):
     met |= follow(*awkward_voyage(seed, *size), effort=1)[2]
 assert met == AWKWARD_CASES, f"no voyage had {AWKWARD_CASES - met}"
+
+# These are too large for the models. No plan is cheaper than `least`, and one costs just that.
+was_beaten = False
+for seed in range(8):
+    tanks, ports, least = voyage_with_known_cost(seed, 8, 60)
+    cost, saving, _ = follow(tanks, ports, effort=1)
+    assert cost - saving <= least <= cost, (cost, saving, least)
+    was_beaten |= least < cost
+assert was_beaten, "the search found every cheapest plan, so it takes harder voyages to test the saving"
