@@ -34,3 +34,19 @@ test "the engine stays on one tank until it's dry" {
     """
   expect levels(lines, []) == [[6, 6], [2, 6], [0, 4]]
 }
+
+test "the fuel that was tested first is burned first, even from the fuller tank" {
+  lines = """
+    reserve 0 t; tank A 9 t holds 3 t F test 1 day; tank B 9 t holds 9 t F
+    port X; leg 2 days burns 4 t F; port Y
+    """
+  expect levels(lines, []) == [[3, 9], [3, 7], [3, 5]]
+}
+
+test "of two tanks with the same test, the one with less in it is burned first" {
+  lines = """
+    reserve 0 t; tank A 9 t holds 6 t F; tank B 9 t holds 5 t F
+    port X; leg 1 day burns 2 t F; port Y
+    """
+  expect levels(lines, []) == [[6, 5], [6, 3]]
+}
