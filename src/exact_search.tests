@@ -1,7 +1,7 @@
 import ./linear_model
 import ./logbook { sail }
 import ./model { least_cents }
-import ./samples { small_voyage, varied_voyage }
+import ./samples { small_voyage, varied_voyage, voyage_of }
 import ./schedule { plan_for }
 
 fn cheapest(voyage: Voyage, work_per_run: Int) -> Solution? {
@@ -42,4 +42,25 @@ test "wherever the search pauses, its floor is at most the linear model's least 
       search.run(problem, edit best, 1)
     }
   }
+}
+
+// The next two tests are at the edges of the search's shortcuts, which random voyages seldom reach.
+test "tanks of one size aren't twins if they start with different tons, grades or tests" {
+  first = each("5 t F", "2 t G", "2 t F test 2 days")
+  expect expect_as_model(voyage_of("""
+    reserve 0 t; tank A 5 t holds {first}; tank B 5 t holds 2 t F
+    port X; leg 1 day burns 2 t F
+    port Y; sells H at 1 fee 0 test 0 days; leg 1 day burns 5 t H
+    port Z
+    """))
+}
+
+test "a delivery of a single ton isn't taken to be wasted" {
+  expect expect_as_model(voyage_of("""
+    reserve 0 t; tank A 5 t
+    port W; sells F at 9 fee 0 test 0 days; leg 1 day burns 2 t F
+    port X; sells F at 1 fee 0 test 0 days; leg 1 day burns 1 t F
+    port Y; sells F at 1 fee 0 test 0 days; leg 1 day burns 5 t F
+    port Z
+    """))
 }
