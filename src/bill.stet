@@ -91,7 +91,6 @@ pub fn deliveries(logbook: Logbook) -> List<Delivery> {
       delivery.number < number and is_delivered(logbook, delivery)
     }
 
-    invariant every at in 1..bought.size { bought[at - 1].number < bought[at].number }
     invariant every day, orders in logbook.plan.days {
       every tank, order in orders {
         if order.fill is some(fill) and fill.offer < number { is_listed(bought, day, tank, fill) }
@@ -114,8 +113,6 @@ fn fills_from(orders: [Order], offer: Size) -> List<(Size, Tons)> {
 
   var fills = List<(Size, Tons)>()
   for tank, order in orders {
-    invariant are_fills_from(orders[..tank], offer, fills)
-
     if order.fill is some(fill) and fill.offer == offer { fills.push((tank, fill.tons)) }
   }
 

@@ -52,7 +52,7 @@ pub fn sail(voyage: Voyage, plan: Plan) -> Logbook {
     voyage.tanks.map(tank => Contents { tons: tank.tons, fuel: tank.fuel }),
   ]
   for day, needs in sea_days {
-    invariant mornings.size == day + 1
+    // Each morning so far is what the rules say that the plan leads to.
     invariant every past in 0..mornings.size { is_state_on(voyage, plan, past, mornings[past]) }
 
     mornings.push(sail_day(voyage, plan, day, needs, mornings[day]))

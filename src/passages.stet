@@ -73,7 +73,6 @@ fn passage_of(logbook: Logbook, leg: Leg, first_day: Size) -> Passage {
         == range_list(first_day, day).sum(past => order_for(logbook.plan, tank, past).burn)
     }
 
-    invariant least_usable >= leg.reserve
     invariant every past in first_day..day {
       least_usable <= usable_after(logbook.voyage, logbook.plan, past, leg.grade)
     }

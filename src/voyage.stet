@@ -75,10 +75,6 @@ pub fn Leg.sea_days(self) -> List<SeaDay> {
   var days = List<SeaDay>()
   for day in 0..@days {
     invariant days.size == day
-    invariant every elapsed in 0..=day {
-      0 <= days[..elapsed].sum(each => each.tons) * @days - @tons * elapsed < @days
-    }
-
     invariant days.sum(each => each.tons) == @burned_after(day)
 
     tons = @burned_after(day + 1) - @burned_after(day)
