@@ -14,7 +14,7 @@
 4. Usable fuel never falls below the reserve on any leg.
 5. Starting fuel plus purchases minus consumption equals final fuel, to the ton.
 6. The bill is right: fuel is bought only where it's sold, at its price, with one fee for each delivery.
-7. I'm never told that a plan is the cheapest, or that there's no plan, unless that's so.
+7. I'm never told that a plan is the cheapest, or that there's no plan, unless that's so. No plan saves more than I'm told that one could.
 
 ## Other rules
 - A call takes no time. Fuel is delivered at the start of the day of arrival, and its test is counted from then, so fuel with a test of 0 days is usable at once.

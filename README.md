@@ -93,14 +93,39 @@ rules (src/plan.stet):
 - Each day burns exactly its share of the leg, and no tank gives more than it has.
 - Tested fuel of the leg's grade is at or above the reserve at the end of every day, when it's lowest.
 
-**Also proved,** of every plan that passes: each tank's level in the logbook is what it started with,
-plus what went in, minus what was burned. For each grade, starting fuel plus purchases minus
-consumption equals final fuel, to the ton. A leg's daily shares add up to its consumption.
+The program also stops if the search says that no plan costs as little as the one that it found.
 
-**Only tested:** reading the file, spreading a leg evenly over its days, adding up the bill, and
-printing the tables. So is all that the search says: that no plan costs less, how much another could
-save, and that there's no plan. On small voyages, those are compared with a model that tries every way
-to fill and burn. On voyages of real size, a script follows the printed report a ton at a time.
+**Also proved,** of every plan that passes:
+
+- **Levels and balance.** Each tank's level is what it started with, plus what went in, minus what was
+  burned. For each grade, starting fuel plus purchases minus consumption equals final fuel, to the ton.
+- **The bill.** The purchases are all of the plan's fills and no others, each listed once, on its day.
+  A delivery costs its tons at the offer's price, plus one fee, and the total is their sum. The tons
+  listed for a grade are the balance's "Bought".
+- **Each leg.** Its daily shares add up to its consumption. Their running total is that of a steady
+  rate, rounded up to a whole ton. "Least usable" is the lowest of its days, and is at or above its
+  reserve. Its lines in the burn order add up to the leg, and to what the plan burns from each tank.
+- **The saving** is the bill less the search's lower bound, and is never negative. That the bound is
+  right is only tested.
+
+Of any file that's accepted, it's proved that the voyage starts and ends in port, that ports fall
+between legs, and that each offer is on the day of a call.
+
+**Where the proofs stop.** They start from the voyage as it was read, and end at the figures before
+they're printed. They don't rule out the program stopping with no report.
+
+**Only tested:**
+
+- **All that the search says:** that no plan costs less, how much another could save, that there's no
+  plan, and which leg fails and why. These are compared with two models that share no code with the
+  search. One (src/model.tests) tries every way to fill and burn, on up to 4 tanks of up to 5 t. The
+  other (src/linear_model.tests) solves the rules as a linear program, on up to 7 tanks of up to
+  9,000 t, 6 ports, three grades and prices in cents. Beyond that size, the verdict and the saving are
+  tested only on 60-port voyages that are made so that their least cost is known.
+- **Reading the file's numbers and names, printing the tables, and the days and order of the lines in
+  the burn order.** A script (test/follow_report.py) follows printed reports of up to 12 tanks or 60
+  ports a ton at a time, and checks every column. They include starting fuel that waits for its test,
+  a change of grade at sea, two deliveries of one grade at a port, and a port that sells nothing.
 
 ## How it works
 
