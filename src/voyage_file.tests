@@ -84,3 +84,8 @@ test "a damaged file is read or refused, and never panics" (position: u16, new_t
   rest = if new_text is some(text) { text + every_part[at + 1..] } else { "" }
   expect not mistake_in(every_part[..at] + rest).is_empty()
 }
+
+test "a fee of four thousand that's written 4.000 isn't taken for 4.00" {
+  expect mistake_in("port X;sells F at 585 fee 4.000 test 0 days")
+    == "2: '4.000' isn't an amount from 0 to 100000000 with at most two decimal places"
+}
