@@ -89,3 +89,24 @@ test "a fee of four thousand that's written 4.000 isn't taken for 4.00" {
   expect mistake_in("port X;sells F at 585 fee 4.000 test 0 days")
     == "2: '4.000' isn't an amount from 0 to 100000000 with at most two decimal places"
 }
+
+// Only money has decimals, and at most two, so no way of writing thousands is read as a fraction.
+test "a number is read at its face value, or refused" (whole: u8, digits: u16) {
+  places = each(0..=4)
+  fraction = each("0000", "5000", "2500", Int(digits).zero_pad(4)).first_bytes(places)
+  word = if places == 0 { "{whole}" } else { "{whole}{each(".", ",")}{fraction}" }
+  is_money = places <= 2 and not word.has(',')
+  cents = if is_money { "{whole}{fraction.pad_end(2, '0')}".to_int() } else { none }
+  count = if places == 0 { word.to_int() } else { none }
+
+  expect read_with("585.50", word)?.offers.first()?.price.units == cents
+  expect read_with("4000", word)?.offers.first()?.fee.units == cents
+  expect read_with("420", word)?.tanks.first()?.tons == count
+  expect read_with("210", word)?.legs.first()?.tons == count
+  expect read_with("test 1", "test {word}")?.offers.first()?.test_days == count
+}
+
+// Reads `every_part` with some of its text replaced, or returns none if that's refused.
+fn read_with(before: Str, after: Str) -> Voyage? {
+  parse(every_part.replace(before, after)) catch _ { return none }
+}
