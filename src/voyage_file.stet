@@ -151,7 +151,14 @@ fn read_days(word: Str) -> Days {
 }
 
 fn read_price(word: Str) -> Price {
-  if Money.read(word) is some(amount) and Price.of(amount) is some(price) { return price }
+  // Money.read allows extra zeros, and would take 4.000, which may mean four thousand, for 4.00.
+  (_, decimals) = word.cut('.')
+  if (decimals?.size else 0) <= 2
+      and Money.read(word) is some(amount)
+      and Price.of(amount) is some(price) {
+    return price
+  }
+
   fail bad("'{word}' isn't an amount from 0 to 100000000 with at most two decimal places")
 }
 
