@@ -110,3 +110,8 @@ test "a number is read at its face value, or refused" (whole: u8, digits: u16) {
 fn read_with(before: Str, after: Str) -> Voyage? {
   parse(every_part.replace(before, after)) catch _ { return none }
 }
+
+test "an offer on its port's line isn't lost in the port's name" {
+  expect mistake_in("port Colombo sells F at 540 fee 5000 test 5 days")
+    == "1: 'sells' has to start a line of its own"
+}
