@@ -115,3 +115,28 @@ test "an offer on its port's line isn't lost in the port's name" {
   expect mistake_in("port Colombo sells F at 540 fee 5000 test 5 days")
     == "1: 'sells' has to start a line of its own"
 }
+
+// Each kind of line comes after a port, whose name may be any number of words.
+const after_a_port: List<Text> = [
+  "reserve 9 t",
+  "tank B 9 t holds 9 t F",
+  "sells F at .50 fee .50 test 0 days",
+  "leg 1 day burns 9 t F reserve 0 t",
+]
+
+test "no line is lost by running into the one before it" {
+  lines = [
+    "tank A 5 t",
+    "port Vopak tank farm",
+    each(after_a_port),
+    "leg 2 days burns 1 t F reserve 0 t",
+    "port Berth 2",
+  ]
+  at = each(1..lines.size)
+  (before, after) = (lines[..at].join("\n"), lines[at..].join("\n"))
+  voyage = parse("{before}\n{after}")
+  expect parse("{before}{each(" ", "\t")}{after}") fails Mistake { .. }
+
+  // An editor shows each of these as the end of a line, so it ends a comment too.
+  expect parse("{before}{each("", " # a note")}{each("\n", "\r\n", "\r")}{after}") == voyage
+}
