@@ -25,7 +25,7 @@ pub fn parse(text: Str) -> Voyage {
   }
 
   var reader = Reader { voyage: Voyage { grades: [], tanks: [], ports: [], offers: [], legs: [] } }
-  for index, line in text.trim_prefix("\u{feff}").lines() {
+  for index, line in text.replace("\r\n", "\n").replace("\r", "\n").lines() {
     (before_comment, _) = line.cut('#')
     reader.read_line(before_comment.words().list()) catch e {
       fail Mistake { line: index + 1, message: e.message }
@@ -94,8 +94,15 @@ fn Reader.read_fuel(edit self, grade: Str, test_days: Str) -> Fuel {
 
 fn Reader.read_port(edit self, words: [Str]) {
   if words.is_empty() { fail bad("expected 'port NAME'") }
+  if line_inside(words) is some(keyword) { fail bad("'{keyword}' has to start a line of its own") }
   if @is_in_port() { fail bad("two ports need a leg between them") }
   @voyage.ports.push(Port { name: words.join(" "), day: @day })
+}
+
+// A port's name may be any words, so it could swallow another line. Those all have a number.
+fn line_inside(name: [Str]) -> Str? {
+  last_number = try name.find_last_where(word => word.bytes.any(byte => byte.is_digit()))
+  name[..last_number].first_where(word => word is "reserve" | "tank" | "sells" | "leg")
 }
 
 fn Reader.read_offer(edit self, words: [Str]) {
