@@ -79,3 +79,19 @@ test "a slow test is told apart from a lack of room" {
   voyage = voyage_of(one_tank.replace("test 1 day", "test 2 days"))
   expect find_obstacle(voyage, plenty) == Obstacle { leg: 1, day: 1, cause: :too_late(2) }
 }
+
+// The first three legs need five tanks, which only a search finds out.
+const too_few_tanks = """
+  reserve 0 t; tank A 1 t; tank B 2 t; tank C 10 t; tank D 10 t
+  port X
+  sells F at 1 fee 0 test 0 days; sells G at 1 fee 0 test 0 days; sells H at 1 fee 0 test 0 days
+  leg 1 day burns 1 t F; leg 1 day burns 1 t G; leg 1 day burns 21 t H
+  port Y; leg 1 day burns 0 t MGO
+  port Z
+  """
+
+test "a leg that needs no fuel isn't said to lack room, even if the effort runs out" {
+  voyage = voyage_of(too_few_tanks)
+  expect find_obstacle(voyage, plenty) == Obstacle { leg: 2, day: 2, cause: :no_room }
+  expect find_obstacle(voyage, 0) != Obstacle { leg: 3, day: 3, cause: :no_room }
+}
