@@ -35,7 +35,10 @@ fn expect_true(voyage: Voyage, obstacle: Obstacle) {
   grade = voyage.legs[obstacle.leg].grade
   expect not can_sail(voyage, legs)
   match obstacle.cause {
-    :no_room => expect can_sail(with_room_and_fuel(voyage, grade, 0), legs)
+    :no_room => {
+      expect can_sail(voyage, obstacle.leg)  // Or an earlier leg is what lacks the room.
+      expect can_sail(with_room_and_fuel(voyage, grade, 0), legs)
+    }
     :too_late(tons) => {
       expect can_sail(with_room_and_fuel(voyage, grade, tons), legs)
       expect not can_sail(with_room_and_fuel(voyage, grade, tons - 1), legs)
