@@ -24,4 +24,4 @@
 - The tank that will be refilled soonest is burned first, then the oldest tested fuel, and then the lowest tank.
 - A tank's name and a grade are one word each, and their case is ignored. A grade that no leg burns is never bought, and the balance points it out, in case it's misspelled.
 - A port's name may be several words. One that has `reserve`, `tank`, `sells` or `leg` before a number is refused, as two lines that were run together.
-- With no safe plan, the leg that's named is the first that can't be finished, or a later one if the effort ran out before that was settled.
+- With no safe plan, the leg that's named is the first that can't be finished, or a later one if the effort ran out before that was settled. A lack of empty tanks is only blamed on a leg that the ship can reach. Otherwise the message says how early the trouble may start.

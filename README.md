@@ -77,7 +77,7 @@ The effort is counted in steps, so the same file and effort always give the same
 | Exit code | Meaning |
 |-|-|
 | 0 | A plan was printed. |
-| 1 | There is no safe plan. The message names a leg that can't be finished, and says why. |
+| 1 | There is no safe plan. The message names a leg that can't be finished, and says why, or how much earlier the trouble may start. |
 | 2 | The command or the file has a mistake. |
 | 3 | The search stopped with no plan, though there may be one. |
 

@@ -5,7 +5,8 @@ import ./voyage { Offer, Voyage }
 
 pub type Cause =
   | too_late(tons_short: Int)  // The fuel aboard runs short before any delivery can be tested.
-  | no_room                    // With more empty tanks, there would be a plan.
+  | no_room                    // The ship can reach this leg, but needs more empty tanks for it.
+  | unsettled(from_leg: Size)  // The trouble may start on any leg from this one on.
 
 // No plan gets to the end of `leg`, which starts on `day`.
 pub data Obstacle { leg: Size, day: Int, cause: Cause }
@@ -13,24 +14,26 @@ pub data Obstacle { leg: Size, day: Int, cause: Cause }
 // The voyage has to be one with no plan. This finds the first leg that can't be finished, or a
 // later one if `work` isn't enough to settle it.
 pub fn find_obstacle(voyage: Voyage, work: Int) -> Obstacle {
-  var low = 0, high = voyage.legs.size - 1
+  var low = 0, high = voyage.legs.size - 1, reached = 0
   while low < high {
     middle = (low + high) / 2
-    if has_no_plan(Problem(as_far_as(voyage, middle)), work / 8) {
-      high = middle
-    } else {
-      low = middle + 1
-    }
+    finding = look_for_plan(Problem(as_far_as(voyage, middle)), work / 8)
+    if finding is :no_plan { high = middle } else { low = middle + 1 }
+    if finding is :plan { reached = middle + 1 }
   }
 
   problem = Problem(as_far_as(voyage, high))
   grade = voyage.legs[high].grade
   tons_short = problem.demands[grade].needed_before(problem.horizon(grade, 0))
-  Obstacle {
-    leg: high,
-    day: voyage.legs[..high].sum(leg => leg.days),
-    cause: if tons_short > 0 { :too_late(tons_short) } else { :no_room },
+  cause: Cause = if tons_short > 0 {
+    :too_late(tons_short)
+  } else if reached == high {
+    :no_room
+  } else {
+    :unsettled(reached)
   }
+
+  Obstacle { leg: high, day: voyage.legs[..high].sum(leg => leg.days), cause }
 }
 
 // Makes all fuel free too, so that a search ends at the first plan that it finds.
@@ -39,8 +42,10 @@ fn as_far_as(voyage: Voyage, last_leg: Size) -> Voyage {
   Voyage { ..voyage, offers, legs: voyage.legs[..last_leg + 1] }
 }
 
-fn has_no_plan(problem: Problem, work: Int) -> Bool {
+type Finding = plan | no_plan | unknown
+
+fn look_for_plan(problem: Problem, work: Int) -> Finding {
   var search = ExactSearch(problem), best: Solution? = none
   search.run(problem, edit best, work)
-  best is none and search.is_finished()
+  if best is not none { :plan } else if search.is_finished() { :no_plan } else { :unknown }
 }

@@ -39,6 +39,10 @@ fn expect_true(voyage: Voyage, obstacle: Obstacle) {
       expect can_sail(voyage, obstacle.leg)  // Or an earlier leg is what lacks the room.
       expect can_sail(with_room_and_fuel(voyage, grade, 0), legs)
     }
+    :unsettled(from_leg) => {
+      expect from_leg < obstacle.leg and can_sail(voyage, from_leg)
+      expect can_sail(with_room_and_fuel(voyage, grade, 0), legs)
+    }
     :too_late(tons) => {
       expect can_sail(with_room_and_fuel(voyage, grade, tons), legs)
       expect not can_sail(with_room_and_fuel(voyage, grade, tons - 1), legs)
@@ -53,7 +57,7 @@ test "in real tons, the leg and its cause are true, even if the effort runs out"
     voyage = varied_voyage(u64(seed), 3 + seed % 3)
     if can_sail(voyage, voyage.legs.size) { continue }
     first = find_obstacle(voyage, plenty)
-    expect can_sail(voyage, first.leg)
+    expect can_sail(voyage, first.leg) and first.cause is not :unsettled(_)
     expect_true(voyage, first)
     causes.push(first.cause)
 
@@ -96,5 +100,5 @@ const too_few_tanks = """
 test "a leg that needs no fuel isn't said to lack room, even if the effort runs out" {
   voyage = voyage_of(too_few_tanks)
   expect find_obstacle(voyage, plenty) == Obstacle { leg: 2, day: 2, cause: :no_room }
-  expect find_obstacle(voyage, 0) != Obstacle { leg: 3, day: 3, cause: :no_room }
+  expect find_obstacle(voyage, 0) == Obstacle { leg: 3, day: 3, cause: :unsettled(0) }
 }

@@ -26,6 +26,8 @@ pub fn explain(voyage: Voyage, obstacle: Obstacle) -> Text {
     :too_late(tons) =>
       "the {grade} aboard falls {tons} t short before any more can be bought and tested"
     :no_room => "there aren't enough empty tanks to load the {grade} in time"
+    :unsettled(from_leg) =>
+      "the trouble may start as early as leg {from_leg + 1}, and a higher --effort may find where"
   }
 
   "no plan gets through leg {obstacle.leg + 1} (toward {voyage.next_port(obstacle.day).name}) "

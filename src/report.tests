@@ -1,6 +1,6 @@
 import ./linear_model
 import ./planner { plan_voyage }
-import ./samples { varied_voyage }
+import ./samples { varied_voyage, voyage_of }
 
 test "the verdict gives the saving to the cent, and only a saving of 0 makes a plan the cheapest" {
   expect verdict(1234.50, 0) == "Total cost 1,234.50. No plan costs less.\n"
@@ -9,6 +9,15 @@ test "the verdict gives the saving to the cent, and only a saving of 0 makes a p
     Another could save at most 0.01. A higher --effort searches longer.
 
     """
+}
+
+test "an obstacle that isn't settled blames no grade, and says where else to look" {
+  voyage = voyage_of(
+    "reserve 5 t; tank A 9 t; port X; leg 1 day burns 1 t F; leg 1 day burns 0 t G; port Y"
+  )
+  expect explain(voyage, Obstacle { leg: 1, day: 1, cause: :unsettled(0) })
+    == "no plan gets through leg 2 (toward Y) with its reserve of 5 t: "
+      + "the trouble may start as early as leg 1, and a higher --effort may find where"
 }
 
 // The amount that's printed after some words.
