@@ -1,7 +1,8 @@
 import ./bill { total_cost }
 import ./linear_model
 import ./model { least_cents }
-import ./samples { medium_voyage, small_voyage, varied_voyage }
+import ./obstacle { Obstacle }
+import ./samples { medium_voyage, small_voyage, varied_voyage, voyage_of }
 
 const plenty = 1_000_000_000
 
@@ -48,4 +49,24 @@ test "a search that's cut short never says more than it knows" (seed: u64, work:
   }
 
   expect least is some(cents) and planned.floor.units <= cents <= total_cost(planned.logbook).units
+}
+
+// The other tanks hold 3,194 t, and the last leg needs 3,434 t.
+test "a tank of MGO that's never burned is soon seen to leave no room for a long leg" {
+  var lines = """
+    reserve 150 t; tank 1P 842 t holds 631 t VLSFO; tank 1S 842 t holds 300 t MGO
+    tank 2 561 t holds 420 t VLSFO; tank 3 776 t; tank 4 555 t; tank 5 460 t
+    """
+  for call in 0..11 {
+    lines += ";port P{call}; sells VLSFO at {500 + call} fee 3000 test 2 days"
+    lines += ";leg 6 days burns 300 t VLSFO"
+  }
+
+  lines += ";port Last; sells VLSFO at 540 fee 3000 test 2 days"
+  lines += ";leg 25 days burns 3284 t VLSFO; port End"
+  expect plan_voyage(voyage_of(lines), 20_000_000) fails :impossible(Obstacle {
+    leg: 11,
+    day: 66,
+    cause: :no_room,
+  })
 }
