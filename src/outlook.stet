@@ -1,11 +1,12 @@
 // The least that the rest of a voyage can cost for one grade, given the tons bought so far.
 //
 // It's a lower bound, since it supposes that fuel of one grade can be mixed and pumped between
-// tanks at no cost. But it pays every fee, waits for tests, and only puts a delivery into whole
-// tanks.
+// tanks at no cost. But it pays every fee, waits for tests, only puts a delivery into whole tanks,
+// and leaves starting fuel where it is.
 import ./curve { Curve, cheaper }
+import ./demand { Demand }
 import ./problem { Problem }
-import ./voyage { Offer, Voyage }
+import ./voyage { Offer, Tank, Tons, Voyage }
 
 // `curves[i]` is for when `offers[i..]` are still to come. The last is for when none are.
 pub type Outlook { offers: List<Size>, curves: List<Curve> }
@@ -56,7 +57,7 @@ fn costs_before(problem: Problem, space: Space, number: Size, after: Costs) -> C
       targets.push(target)
     }
 
-    in_use = space.to_hold(space.to_hold(demand.aboard(offer.day, bought)) + others)
+    in_use = space.to_hold(space.for_grade(demand, offer.day, bought) + others)
     most = bought + space.total() - in_use
     if targets.get(targets.partition_point(target => target.tons > most)) is some(target) {
       least = cheaper(least, offer.fee.units + target.cents - bought * price)
@@ -74,27 +75,45 @@ fn space_for_other_grades(problem: Problem, space: Space, offer: Offer) -> Int {
   problem.demands.sum(demand => {
     if demand.grade == offer.grade { return 0 }
     needed = demand.needed_before(problem.horizon(demand.grade, next_offer))
-    space.to_hold(demand.aboard(offer.day, needed))
+    space.for_grade(demand, offer.day, needed)
   })
 }
 
-// `least[tons]` is the least total size of any tanks that can hold that much.
-type Space { least: List<Int> }
+// `least[tons]` is the least total size of any tanks that can hold that much. For each grade,
+// `starting[grade][tons]` is that of any tanks that start the voyage with that much of it.
+type Space { least: List<Int>, starting: List<List<Int>> }
 
 fn Space.new(voyage: Voyage) -> Space {
-  total = voyage.tanks.sum(tank => tank.capacity)
-  var least = List.filled(total + 1, total)
+  starting = List.filled_by(voyage.grades.size, grade => {
+    least_sizes(voyage.tanks.filter(tank => tank.fuel?.grade == grade), tank => tank.tons)
+  })
+
+  Space { least: least_sizes(voyage.tanks, tank => tank.capacity), starting }
+}
+
+// For each number of tons, the least total size of any of these tanks that hold that much.
+fn least_sizes(tanks: [Tank], holds: fn(Tank) -> Tons) -> List<Int> {
+  total = tanks.sum(tank => holds(tank))
+  var least = List.filled(total + 1, tanks.sum(tank => tank.capacity))
   least[0] = 0
-  for tank in voyage.tanks {
+  for tank in tanks {
+    held = holds(tank)
     for tons in reverse 1..=total {
-      least[tons] = min(least[tons], tank.capacity + least[max(tons - tank.capacity, 0)])
+      least[tons] = min(least[tons], tank.capacity + least[max(tons - held, 0)])
     }
   }
 
-  Space { least }
+  least
 }
 
 fn Space.total(self) -> Int { @least.size - 1 }
 
 // More than the ship can hold takes up all of it.
 fn Space.to_hold(self, tons: Int) -> Int { @least[min(tons, @total())] }
+
+// The least that a grade takes up at the start of a day, if `bought` tons have been bought.
+// Starting fuel that can't have been burned yet is still in its own tanks, however large they are.
+fn Space.for_grade(self, demand: Demand, day: Int, bought: Int) -> Int {
+  unburned = max(demand.aboard(day, 0), 0)
+  max(@to_hold(demand.aboard(day, bought)), @starting[demand.grade][unburned])
+}
