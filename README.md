@@ -69,10 +69,14 @@ too. Tons and days are whole numbers, and money has up to two decimal places. Th
 ## How cheap the plan is
 
 The search stops once it has ruled out every cheaper plan, and then prints "No plan costs less". With
-up to about 8 tanks and 12 ports, that usually takes under a second. Otherwise it stops after about
-five seconds, or N with `--effort N`, and prints its best plan with the most that another could save.
-That was usually under 1% in trials of up to 100 ports. With several hundred ports it may find no plan.
-The effort is counted in steps, so the same file and effort always give the same plan.
+up to about 8 tanks and 12 ports, that usually takes under a second if the ship has room to spare.
+Otherwise it stops after about five seconds, or N with `--effort N`, and prints its best plan with the
+most that another could save. In trials of up to 100 ports, that was usually under 1% with room to
+spare, and up to about 4% without.
+
+It may find no plan, though there is one, with several hundred ports, or with about 40 if the tanks are
+barely enough. The effort is counted in steps, so the same file and effort always give the same plan.
+A higher effort is a different search, and now and then ends on a slightly dearer plan.
 
 | Exit code | Meaning |
 |-|-|
