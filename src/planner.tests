@@ -75,17 +75,21 @@ test "a tank of MGO that's never burned is soon seen to leave no room for a long
 // Some tanks start with G, and too little is burned to empty any. The last leg burns all the F that
 // the other tanks hold, and `more`. Fuel is free, so the search ends at its first plan.
 fn voyage_with_tanks_in_use(seed: u64, more: Int) -> Voyage {
-  var rng = random.new(seed), lines = "reserve 0 t", room = 0
+  var rng = random.new(seed), lines = "reserve 0 t", room = 0, aboard = 0
   for tank in 0..rng.between(1, 3) {
     lines += ";tank G{tank} {rng.between(400, 900)} t holds {rng.between(100, 400)} t G"
   }
 
   for tank in 0..rng.between(3, 7) {
     size = rng.between(200, 900)
-    lines += ";tank F{tank} {size} t holds {rng.below(2) * 40} t F"
+    held = rng.below(2) * 40
+    lines += ";tank F{tank} {size} t holds {held} t F"
     room += size
+    aboard += held
   }
 
+  // This leg empties the tanks of F, so each of the short legs can be bought for.
+  lines += ";port First; leg 1 day burns {aboard} t F"
   for call in 0..rng.between(6, 20) {
     lines += ";port P{call}; sells F at 0 fee 0 test 0 days; sells G at 0 fee 0 test 1 day"
     lines += ";leg 5 days burns {rng.between(50, 500)} t F; leg 1 day burns {rng.below(5)} t G"
