@@ -1,11 +1,7 @@
 # Notes
 
 ## Open questions about the spec
-- **May a better grade stand in for the one that a leg requires?** Here it may not. A leg burns its own grade, and only that grade counts toward its reserve.
-- **Is there one reserve, or one for each leg?** Both: the file gives one for the voyage, and a leg may give its own.
-- **May a test come back at sea?** Here it may. The fuel is usable from the start of that day.
-- **What is fuel worth at the end of the voyage?** Nothing, so the plan that spends least is best. To arrive with more, raise the last leg's reserve.
-- **Can any tank hold any grade?** Here it can, once it's empty.
+None.
 
 ## Rules that must always hold
 1. Different deliveries never share a tank: fuel goes only into an empty one, and never more than it holds.
@@ -17,6 +13,11 @@
 7. I'm never told that a plan is the cheapest, or that there's no plan, unless that's so. No plan saves more than I'm told that one could.
 
 ## Other rules
+- A better grade can't stand in for the one that a leg requires. A leg burns its own grade, and only that grade counts toward its reserve.
+- The file gives one reserve for the voyage, and a leg may give its own.
+- A test may come back at sea. The fuel is usable from the start of that day.
+- Fuel is worth nothing at the end of the voyage, so the plan that spends least is best. To arrive with more, raise the last leg's reserve.
+- Any tank can hold any grade, once it's empty.
 - A call takes no time. Fuel is delivered at the start of the day of arrival, and its test is counted from then, so fuel with a test of 0 days is usable at once.
 - A leg's consumption is spread evenly over its days, with the running total rounded up to a whole ton.
 - A tank is empty only at 0 t. Fuel is never pumped between tanks or off the ship, and every test is taken to pass.
