@@ -84,6 +84,78 @@ test "a voyage with no safe plan exits with 1, and says where and why" with scen
   })
 }
 
+test "a # in a grade doesn't let its fuel be burned before its test is back" with scenarios {
+  input = """
+    reserve 100 t
+    tank A 1000 t holds 600 t FO#6 test 3 days
+    port Houston
+    leg 5 days burns 300 t FO#6
+    port Cristobal
+    """
+  stderr = "refuel: no plan gets through leg 1 (toward Cristobal) with its reserve of 100 t: "
+    + "the FO#6 aboard falls 280 t short before any more can be bought and tested\n"
+  with_tool(() => {
+    expect run_command("-", input: input) == CommandResult { exit_code: 1, stderr }
+  })
+}
+
+test "tanks, piers and fuels keep the # in their names, beside comments" with scenarios {
+  input = """
+    #Tanks by their numbers
+    reserve 100 t # on every leg
+    tank #1 1000 t holds 600 t FO#6\t#\tsounded today
+    tank #2 800 t #
+    port Houston Pier #4
+      #sells FO#6 at 100 fee 0 test 0 days
+      sells FO#6 at 500 fee 2000 test 2 days
+    leg 5 days burns 300 t FO#6 reserve 400 t
+    port Cristobal
+    """
+  stdout = """
+    PURCHASES
+    Day  Port             Grade  Tons   Price       Fee       Cost  Test back  Tanks
+      0  Houston Pier #4  FO#6    100  500.00  2,000.00  52,000.00  day 2      #2: 100
+
+    Total cost 52,000.00. No plan costs less.
+
+    TANK LEVELS (tons; * is waiting for its test)
+    Day  Port                     #1        #2
+                          size    1000      800
+      0  Houston Pier #4  arrive  600 FO#6  -
+                          leave   600 FO#6  100 FO#6*
+      5  Cristobal        arrive  300 FO#6  100 FO#6
+
+    BURN ORDER
+    Leg  Toward     Grade  Reserve  Least usable  Day  Tank  Tons
+      1  Cristobal  FO#6       400           400    0  #1     300
+
+    BALANCE (tons)
+    Grade  Start  Bought  Burned  Final
+    FO#6     600     100     300    400
+
+    """
+  with_tool(() => {
+    expect run_command("-", input: input) == CommandResult { stdout }
+  })
+}
+
+test "FO#6 isn't burned as FO#2" with scenarios {
+  input = """
+    reserve 10 t
+    tank A 1000 t holds 600 t FO#6
+    tank B 100 t holds 20 t FO#2
+    port Houston
+    leg 5 days burns 300 t FO#2
+    port Cristobal
+    """
+  with_tool(() => {
+    expect run_command("-", input: input) == refusal(
+      "1 (toward Cristobal)",
+      "the FO#2 aboard falls 290 t short before any more can be bought and tested",
+    )
+  })
+}
+
 test "a mistake in the file or the command exits with 2" with scenarios {
   with_tool(() => {
     expect run_command("x")

@@ -140,3 +140,9 @@ test "no line is lost by running into the one before it" {
   // An editor shows each of these as the end of a line, so it ends a comment too.
   expect parse("{before}{each("", " # a note")}{each("\n", "\r\n", "\r")}{after}") == voyage
 }
+
+test "a word that starts with # after a leg's grade is a mistake, and not a comment" {
+  leg = "leg 5 days burns 300 t FO {each("#6 reserve 900 t", "#note")}"
+  expect mistake_in("reserve 100 t;tank A 1000 t holds 600 t FO;port Houston;{leg};port Cristobal")
+    == "4: expected 'leg DAYS days burns TONS t GRADE [reserve TONS t]'"
+}
