@@ -1,3 +1,5 @@
+import arrays
+
 const every_part = """
   # A comment
   reserve 50 t
@@ -145,4 +147,45 @@ test "a word that starts with # after a leg's grade is a mistake, and not a comm
   leg = "leg 5 days burns 300 t FO {each("#6 reserve 900 t", "#note")}"
   expect mistake_in("reserve 100 t;tank A 1000 t holds 600 t FO;port Houston;{leg};port Cristobal")
     == "4: expected 'leg DAYS days burns TONS t GRADE [reserve TONS t]'"
+}
+
+// Every word of up to three of these characters, but for # by itself.
+fn short_words() -> List<Text> {
+  starts: List<Text> = ["#", "F", "6"]
+  pairs = starts.flat_map(start => starts.map(end => start + end))
+  triples = pairs.flat_map(start => starts.map(end => start + end))
+  (starts + pairs + triples).filter(word => word != "#")
+}
+
+test "names are read whole, and so is all that follows them" (picks: [u8; 3]) {
+  words = short_words()
+  [tank, grade, pier] = arrays.map(picks, pick => words[Int(pick) % words.size])
+  lines: List<Text> = [
+    "reserve 1 t",
+    "tank {tank} 9 t holds 8 t {grade} test 7 days",
+    "port {pier} East {pier}",
+    "sells {grade} at 6 fee 5 test 4 days",
+    "leg 3 days burns 2 t {grade} reserve 9 t",
+    "port {pier}",
+  ]
+
+  // Each kind of comment goes after every line. The last three are on lines of their own.
+  comment =
+    each("", " #", "\t# ", " # test 2 days", "\t#\t#6 # x", "\n#", "\n#port X", "\n \t##x y")
+  expect parse(lines.map(line => line + comment).join("\n")) == Voyage {
+    grades: [grade],
+    tanks: [Tank { name: tank, capacity: 9, tons: 8, fuel: Fuel { grade: 0, tested_on: 7 } }],
+    ports: [Port { name: "{pier} East {pier}", day: 0 }, Port { name: pier, day: 3 }],
+    offers: [Offer { day: 0, grade: 0, price: 6, fee: 5, test_days: 4 }],
+    legs: [Leg { days: 3, grade: 0, tons: 2, reserve: 9 }],
+  }
+}
+
+test "nothing but a comment can be added to a line without being noticed" {
+  lines = every_part.replace("  # Another", "").lines().filter(line => not line.is_blank())
+  at = each(1..lines.size)  // The first line is a comment.
+  added = each("", " ", "\t") + each(short_words()) + each("", " reserve 9 t", " test 9 days")
+  text = lines[..=at].join("\n") + added + "\n" + lines[at + 1..].join("\n")
+  voyage = parse(text) catch _ { return }
+  expect voyage != parse(every_part)
 }
