@@ -51,7 +51,7 @@ if fuel is bought there.
 ## The voyage file
 
 List the reserve and the tanks, and then the ports and legs in order, from a port to a port. Name
-`-` as the file to read standard input. Parts in brackets are optional, and `#` starts a comment.
+`-` as the file to read standard input. Parts in brackets are optional.
 
 | Line | Meaning |
 |-|-|
@@ -65,6 +65,14 @@ Where the grade changes at sea, write two legs in a row. Write days at a berth o
 too. Tons and days are whole numbers, and money has up to two decimal places. The tanks may add up to
 100,000 t, a leg may burn as much, a voyage may take 3,650 days, and a price or a fee may be
 100,000,000.
+
+A `#` starts a comment, which runs to the end of the line, in just two places:
+
+- as the first thing on its line, after any indent, whatever follows it;
+- as a word by itself, with white space before it, and white space or the line's end after it.
+
+Anywhere else it's an ordinary character. So `FO#6` is a grade, `tank #1 600 t` names a tank, and
+`port Pier #4` keeps its whole name. `leg 5 days burns 300 t FO #note` is a mistake.
 
 ## How cheap the plan is
 

@@ -26,14 +26,19 @@ pub fn parse(text: Str) -> Voyage {
 
   var reader = Reader { voyage: Voyage { grades: [], tanks: [], ports: [], offers: [], legs: [] } }
   for index, line in text.replace("\r\n", "\n").replace("\r", "\n").lines() {
-    (before_comment, _) = line.cut('#')
-    reader.read_line(before_comment.words().list()) catch e {
+    reader.read_line(without_comment(line.words().list())) catch e {
       fail Mistake { line: index + 1, message: e.message }
     }
   }
 
   if reader.missing_part() is some(message) { fail Mistake { line: none, message } }
   reader.voyage
+}
+
+// A # starts a comment at the start of a line, or as a word by itself. Names may have one too.
+fn without_comment(words: [Str]) -> [Str] {
+  if words.first() is some(first) and first.starts_with("#") { return [] }
+  if words.find("#") is some(at) { words[..at] } else { words }
 }
 
 fn Reader.missing_part(self) -> Str? {
