@@ -167,3 +167,116 @@ test "a mistake in the file or the command exits with 2" with scenarios {
     expect run_command("voyage.txt --effort 0").exit_code == 2
   })
 }
+
+test "a grade that's misspelled in an offer is pointed out with the total cost" with scenarios {
+  input = """
+    reserve 100 t
+    tank A 600 t holds 400 t VLSFO
+    tank B 600 t
+
+    port Singapore
+      sells VLSFO at 585 fee 4000 test 4 days
+    leg 5 days burns 250 t VLSFO
+    port Colombo
+      sells VLSF0 at 540 fee 4000 test 1 day
+    leg 9 days burns 450 t VLSFO
+    port Jeddah
+    """
+  stdout = """
+    PURCHASES
+    Day  Port       Grade  Tons   Price       Fee        Cost  Test back  Tanks
+      0  Singapore  VLSFO   400  585.00  4,000.00  238,000.00  day 4      B: 400
+
+    Total cost 238,000.00. No plan costs less.
+    No leg burns VLSF0 (line 9), so none is bought or used. Check its spelling.
+
+    TANK LEVELS (tons; * is waiting for its test)
+    Day  Port               A          B
+                    size    600        600
+      0  Singapore  arrive  400 VLSFO  -
+                    leave   400 VLSFO  400 VLSFO*
+      5  Colombo    arrive  150 VLSFO  400 VLSFO
+     14  Jeddah     arrive  -          100 VLSFO
+
+    BURN ORDER
+    Leg  Toward   Grade  Reserve  Least usable  Day  Tank  Tons
+      1  Colombo  VLSFO      100           200    0  A      250
+      2  Jeddah   VLSFO      100           100    5  A      150
+                                                  8  B      300
+
+    BALANCE (tons)
+    Grade  Start  Bought  Burned  Final
+    VLSFO    400     400     700    100
+    VLSF0      0       0       0      0
+
+    """
+  with_tool(() => {
+    expect run_command("-", input: input) == CommandResult { stdout }
+  })
+}
+
+test "a grade that's misspelled in a tank is pointed out when there's no plan" with scenarios {
+  input = """
+    reserve 100 t
+    tank A 600 t holds 400 t VSLFO
+    tank B 600 t
+    port Singapore
+      sells VLSFO at 585 fee 4000 test 4 days
+    leg 5 days burns 250 t VLSFO
+    port Colombo
+    """
+  stderr = "refuel: no plan gets through leg 1 (toward Colombo) with its reserve of 100 t: "
+    + "the VLSFO aboard falls 300 t short before any more can be bought and tested\n"
+    + "refuel: No leg burns VSLFO (line 2), so none is bought or used. Check its spelling.\n"
+  with_tool(() => {
+    expect run_command("-", input: input) == CommandResult { exit_code: 1, stderr }
+  })
+}
+
+test "unburned grades are listed by first mention, and a leg of 0 t burns its grade"
+    with scenarios {
+  input = """
+    # The MGO is kept, though none is burned.
+    reserve 100 t
+    tank A 600 t holds 500 t VLSFO
+    tank B 300 t holds 40 t ULSFO
+    tank C 200 t holds 120 t MGO
+    port Singapore
+      sells HSFO at 450 fee 4000 test 3 days
+      sells ulsfo at 700 fee 2000 test 2 days
+    leg 5 days burns 250 t vlsfo
+    leg 1 day burns 0 t mgo
+    port Colombo
+      sells hsfo at 470 fee 4000 test 3 days
+    """
+  stdout = """
+    PURCHASES
+    None are needed.
+
+    Total cost 0.00. No plan costs less.
+    No leg burns ULSFO (line 4), so none is bought or used. Check its spelling.
+    No leg burns HSFO (line 7), so none is bought or used. Check its spelling.
+
+    TANK LEVELS (tons; * is waiting for its test)
+    Day  Port               A          B         C
+                    size    600        300       200
+      0  Singapore  arrive  500 VLSFO  40 ULSFO  120 MGO
+      6  Colombo    arrive  250 VLSFO  40 ULSFO  120 MGO
+
+    BURN ORDER
+    Leg  Toward   Grade  Reserve  Least usable  Day  Tank  Tons
+      1  Colombo  VLSFO      100           250    0  A      250
+      2  Colombo  MGO        100           120
+
+    BALANCE (tons)
+    Grade  Start  Bought  Burned  Final
+    VLSFO    500       0     250    250
+    ULSFO     40       0       0     40
+    MGO      120       0       0    120
+    HSFO       0       0       0      0
+
+    """
+  with_tool(() => {
+    expect run_command("-", input: input) == CommandResult { stdout }
+  })
+}
