@@ -1,4 +1,5 @@
 // These tests run the real main on a simulated machine.
+import random
 import server/scenarios { CommandResult, run_command }
 
 // The cheap fuel at Brava needs an empty tank, and two days for its test.
@@ -278,5 +279,75 @@ test "unburned grades are listed by first mention, and a leg of 0 t burns its gr
     """
   with_tool(() => {
     expect run_command("-", input: input) == CommandResult { stdout }
+  })
+}
+
+// Each row has two spellings of one grade.
+const spellings: List<List<Text>> = [["F", "f"], ["F#6", "f#6"], ["MGO", "Mgo"], ["Öl", "öL"]]
+
+// A voyage file, and what has to be said of the grades in it that no leg burns.
+fn file_with_stray_grades(seed: u64) -> (Text, List<Text>) {
+  var rng = random.new(seed), lines: List<Text> = ["reserve 0 t", "port Alma"]
+  var first_mentions = Map<Int, Text>(), burned = Set<Int>()
+  for line in [
+    "tank A 9 t holds {rng.below(2) * 9} t GRADE",
+    "sells GRADE at 5 fee 1 test 0 days",
+    "tank B 9 t holds {rng.below(2) * 9} t GRADE test 1 day",
+    "leg 1 day burns {rng.below(2)} t GRADE",
+    "leg 1 day burns {rng.below(2)} t GRADE",
+    "port Brava",
+    "sells GRADE at 5 fee 1 test 0 days",
+  ] {
+    if rng.chance(0.3) { lines.push(" ") }
+    if rng.chance(0.3) { lines.push("#leg 1 day burns 1 t MGO") }
+    grade = rng.below(spellings.size)
+    name = spellings[grade][rng.below(2)]
+    lines.push(line.replace("GRADE", name))
+    if line.contains("GRADE") and not first_mentions.has(grade) {
+      first_mentions[grade] = "{name} (line {lines.size})"
+    }
+
+    if line.starts_with("leg") { burned.add(grade) }
+  }
+
+  first_mentions.retain((grade, _) => not burned.has(grade))
+  warnings = first_mentions.map(
+    (_, mention) => "No leg burns {mention}, so none is bought or used. Check its spelling."
+  )
+  (lines.join(["\n", "\r\n", "\r"][rng.below(3)]), warnings)
+}
+
+test "just the grades that no leg burns are pointed out, with a plan or without" with scenarios {
+  var met = Set<(Int, Int)>()
+  for seed in 0..200 {
+    (input, warnings) = file_with_stray_grades(u64(seed))
+    with_tool(() => {
+      answer = run_command("-", input: input)
+      met.add((answer.exit_code, warnings.size))
+      if answer.exit_code == 0 {
+        verdict = answer.stdout.split_text("\n\n").get(1) else panic("the report has no verdict")
+        expect verdict.lines()[1..].join("\n") == warnings.join("\n") and answer.stderr == ""
+        expect answer.stdout.lower_ascii().count("no leg burns") == warnings.size
+      } else {
+        expect answer.exit_code == 1 and answer.stdout == ""
+        expect answer.stderr.lines()[1..].join("\n")
+          == warnings.map(warning => "refuel: {warning}").join("\n")
+      }
+
+      // A mistake is reported alone.
+      expect run_command("-", input: input + "\nship").stderr.lines().size == 1
+    })
+  }
+
+  // There were from 0 to 3 such grades, both with a plan and without.
+  expect met.size == 8
+}
+
+test "a grade that's pointed out can't send commands to the terminal" with scenarios {
+  input = two_calls.replace("HFO at {each("100.25", "900")}", "H\u{1b}[2J at 5")
+  with_tool(() => {
+    answer = run_command("-", input: input)
+    printed = answer.stdout + answer.stderr
+    expect printed.contains("No leg burns H") and not printed.contains("\u{1b}")
   })
 }

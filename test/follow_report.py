@@ -65,6 +65,7 @@ AWKWARD_CASES = {
     "a leg that burns nothing",
     "a delivery into several tanks",
     "a tank that changes grade",
+    "a grade that no leg burns, after a saving",
 }
 
 
@@ -96,7 +97,7 @@ def random_offer(rng, grade):
     return Offer(grade, Decimal(rng.randrange(50000, 90000)) / 100, rng.randrange(9000), rng.randrange(5))
 
 
-def plan(tanks, ports, effort):
+def file_lines(tanks, ports):
     lines = [
         f"tank T{number} {tank.size} t holds {tank.tons} t {tank.grade} test {tank.tested_on} days"
         for number, tank in enumerate(tanks)
@@ -105,6 +106,10 @@ def plan(tanks, ports, effort):
         lines.append(f"port {port.name}")
         lines += ["sells %s at %s fee %s test %d days" % offer for offer in port.offers]
         lines += ["leg %d days burns %d t %s reserve %d t" % leg for leg in port.legs]
+    return lines
+
+
+def plan(lines, effort):
     command = [os.environ["PROGRAM"], "-", "--effort", str(effort)]
     return subprocess.run(command, input="\n".join(lines), stdout=subprocess.PIPE, text=True, check=True).stdout
 
@@ -198,18 +203,31 @@ class Engineer:
                 sum(each.tons for each in items if each.grade == grade) for items in (first_tanks, legs, self.tanks)
             )
             bought = sum(tons for sold, tons in self.bought if sold == grade)
-            assert figures[:4] == [str(tons) for tons in (start, bought, burned, final)]
+            assert figures == [str(tons) for tons in (start, bought, burned, final)]
             assert start + bought - burned == final
-            if any(leg.grade == grade for leg in legs):
-                assert figures[4:] == []
-            else:
-                assert figures[4:] == ["no leg burns it"] and bought == 0
+            assert bought == 0 or any(leg.grade == grade for leg in legs)
+
+
+# What has to be said of the grades that no leg burns.
+def warnings_for(lines):
+    first_lines, burned = {}, set()
+    for number, line in enumerate(lines, 1):
+        if mention := re.search(r"(sells|holds \d+ t|burns \d+ t) (\S+)", line):
+            first_lines.setdefault(mention[2], number)
+            if line.startswith("leg"):
+                burned.add(mention[2])
+    return [
+        f"No leg burns {grade} (line {number}), so none is bought or used. Check its spelling."
+        for grade, number in first_lines.items()
+        if grade not in burned
+    ]
 
 
 # Returns the cost, the most that another plan is said to save, and the awkward cases that were met.
 def follow(tanks, ports, effort):
     print(f"{len(tanks)} tanks and {len(ports) - 1} ports")
-    engineer = Engineer(plan(tanks, ports, effort), tanks)
+    lines = file_lines(tanks, ports)
+    engineer = Engineer(plan(lines, effort), tanks)
     for number, port in enumerate(ports):
         engineer.call_at(port)
         for leg in port.legs:
@@ -220,7 +238,10 @@ def follow(tanks, ports, effort):
     verdict = engineer.verdict
     assert money(re.match(r"Total cost (\S+)\. ", verdict)[1]) == engineer.cost
     figure = re.search(r"save at most (\S+)\. ", verdict)
-    assert money(figure[1]) > 0 if figure else verdict.endswith("No plan costs less."), verdict
+    assert money(figure[1]) > 0 if figure else verdict.splitlines()[0].endswith("No plan costs less."), verdict
+    warnings = verdict.splitlines()[2 if figure else 1 :]
+    assert warnings == warnings_for(lines), verdict
+    engineer.note("a grade that no leg burns, after a saving", figure and warnings)
     return engineer.cost, money(figure[1]) if figure else 0, engineer.met
 
 

@@ -38,4 +38,9 @@ expect 0 usage --help
 
 # This has a plan, but far too many ports to find it in a second.
 largest 3650 1 > longest
+echo 'sells X at 1 fee 0 test 0 days' >> longest
 expect 3 'no plan was found, but there may be one' longest --effort 1
+diff out - <<END
+refuel: no plan was found, but there may be one: try a higher --effort
+refuel: No leg burns X (line 10954), so none is bought or used. Check its spelling.
+END
