@@ -12,6 +12,7 @@ None.
 6. The bill is right: fuel is bought only where it's sold, at its price, with one fee for each delivery.
 7. I'm never told that a plan is the cheapest, or that there's no plan, unless that's so. No plan saves more than I'm told that one could.
 8. No test, reserve or part of a name is dropped from a line, unless it's in a comment as README.md defines it.
+9. Every grade that no leg burns is pointed out with the answer, whether or not there's a plan, and no other grade is.
 
 ## Other rules
 - A better grade can't stand in for the one that a leg requires. A leg burns its own grade, and only that grade counts toward its reserve.
@@ -24,7 +25,7 @@ None.
 - A tank is empty only at 0 t. Fuel is never pumped between tanks or off the ship, and every test is taken to pass.
 - One delivery may fill several tanks, for one fee. Nothing is bought at the last port.
 - The tank that will be refilled soonest is burned first, then the oldest tested fuel, and then the lowest tank.
-- A tank's name and a grade are one word each, and their case is ignored. A grade that no leg burns is never bought, and the balance points it out, in case it's misspelled.
+- A tank's name and a grade are one word each, and their case is ignored. A grade that no leg burns is never bought, and keeps its row in the balance. A tank that holds 0 t of a grade still names it.
 - White space, between words and around a comment's `#`, is spaces, tabs and form feeds. A no-break space is part of a word.
 - A port's name may be several words. One that has `reserve`, `tank`, `sells` or `leg` before a number is refused, as two lines that were run together.
 - With no safe plan, the leg that's named is the first that can't be finished, or a later one if the effort ran out before that was settled. A lack of empty tanks is only blamed on a leg that the ship can reach. Otherwise the message says how early the trouble may start.

@@ -74,6 +74,14 @@ A `#` starts a comment, which runs to the end of the line, in just two places:
 Anywhere else it's an ordinary character. So `FO#6` is a grade, `tank #1 600 t` names a tank, and
 `port Pier #4` keeps its whole name. `leg 5 days burns 300 t FO #note` is a mistake.
 
+A grade's case is ignored. The file may name a grade that no leg burns, but that may be a misspelling,
+so each one gets a line, with the spelling and the line of its first mention, and in that order:
+
+    No leg burns VLSF0 (line 15), so none is bought or used. Check its spelling.
+
+A leg of 0 t counts as burning its grade. With a plan, these lines come straight after the total cost
+and any saving. With exit 1 or 3, they follow the message on standard error.
+
 ## How cheap the plan is
 
 The search stops once it has ruled out every cheaper plan, and then prints "No plan costs less". With
@@ -134,6 +142,8 @@ they're printed. They don't rule out the program stopping with no report.
   other (src/linear_model.tests) solves the rules as a linear program, on up to 7 tanks of up to
   9,000 t, 6 ports, three grades and prices in cents. Beyond that size, the verdict and the saving are
   tested only on 60-port voyages that are made so that their least cost is known.
+- **Telling comments from names, and pointing out the grades that no leg burns.** Both are tested on
+  drawn files.
 - **Reading the file's numbers and names, printing the tables, and the days and order of the lines in
   the burn order.** A script (test/follow_report.py) follows printed reports of up to 12 tanks or 60
   ports a ton at a time, and checks every column. They include starting fuel that waits for its test,

@@ -3,7 +3,7 @@ import cli
 import io
 import system
 import ./planner { plan_voyage }
-import ./report { explain, report }
+import ./report { explain, grade_warnings, report }
 import ./voyage { Voyage }
 import ./voyage_file { Mistake }
 
@@ -41,10 +41,13 @@ fn main() -> u8 {
   }
 
   planned = plan_voyage(voyage, options.effort * work_per_effort) catch failure {
-    return match failure {
+    exit_code = match failure {
       :impossible(obstacle) => complain(1, explain(voyage, obstacle))
       :gave_up => complain(3, "no plan was found, but there may be one: try a higher --effort")
     }
+
+    for warning in grade_warnings(voyage) { _ = complain(exit_code, warning) }
+    return exit_code
   }
 
   Console.print(report(planned).trim_end())

@@ -63,9 +63,10 @@ test "a voyage that needs nothing says so, and points out a grade that's never b
     stdout = run_command("-", input: input).stdout
     expect stdout.starts_with(
       "PURCHASES\nNone are needed.\n\nTotal cost 0.00. No plan costs less.\n"
+        + "No leg burns HF0 (line 5), so none is bought or used. Check its spelling.\n\n"
     )
     expect stdout.contains("\n  2  Cruz    HFO         10            30\n")
-    expect stdout.ends_with("\nHF0        0       0       0      0  no leg burns it\n")
+    expect stdout.ends_with("\nHF0        0       0       0      0\n")
   })
 }
 
@@ -149,11 +150,11 @@ test "FO#6 isn't burned as FO#2" with scenarios {
     leg 5 days burns 300 t FO#2
     port Cristobal
     """
+  stderr = "refuel: no plan gets through leg 1 (toward Cristobal) with its reserve of 10 t: "
+    + "the FO#2 aboard falls 290 t short before any more can be bought and tested\n"
+    + "refuel: No leg burns FO#6 (line 2), so none is bought or used. Check its spelling.\n"
   with_tool(() => {
-    expect run_command("-", input: input) == refusal(
-      "1 (toward Cristobal)",
-      "the FO#2 aboard falls 290 t short before any more can be bought and tested",
-    )
+    expect run_command("-", input: input) == CommandResult { exit_code: 1, stderr }
   })
 }
 

@@ -21,7 +21,7 @@ fn can_sail(voyage: Voyage, legs: Size) -> Bool {
 
 // Adds a huge empty tank for each grade, and a tank with some tested fuel.
 fn with_room_and_fuel(voyage: Voyage, grade: Size, tons: Tons) -> Voyage {
-  var tanks = voyage.tanks + voyage.grades.map(name => Tank { name, capacity: max_tons })
+  var tanks = voyage.tanks + voyage.grades.map(each => Tank { name: each.name, capacity: max_tons })
   if tons > 0 {
     tanks.push(Tank { name: "more", capacity: tons, tons, fuel: Fuel { grade, tested_on: 0 } })
   }

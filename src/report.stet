@@ -1,4 +1,5 @@
 // Prints a plan for the engineer.
+import printf
 import unicode
 import ./balance { balance_of }
 import ./bill { deliveries, total_cost }
@@ -12,7 +13,8 @@ pub fn report(planned: Planned) -> Text {
   logbook = planned.logbook
   [
     purchases(logbook),
-    verdict(total_cost(logbook), planned.possible_saving()),
+    verdict(total_cost(logbook), planned.possible_saving())
+      + grade_warnings(logbook.voyage).map(warning => "{warning}\n").join(""),
     tank_levels(logbook),
     burn_order(logbook),
     balances(logbook),
@@ -21,7 +23,7 @@ pub fn report(planned: Planned) -> Text {
 
 pub fn explain(voyage: Voyage, obstacle: Obstacle) -> Text {
   leg = voyage.legs[obstacle.leg]
-  grade = voyage.grades[leg.grade]
+  grade = voyage.grades[leg.grade].name
   cause = match obstacle.cause {
     :too_late(tons) =>
       "the {grade} aboard falls {tons} t short before any more can be bought and tested"
@@ -34,6 +36,20 @@ pub fn explain(voyage: Voyage, obstacle: Obstacle) -> Text {
     + "with its reserve of {leg.reserve} t: {cause}"
 }
 
+// A line for each grade that no leg burns, since that's how a misspelled one shows up.
+pub fn grade_warnings(voyage: Voyage) -> List<Text> {
+  var warnings = List<Text>()
+  for number, grade in voyage.grades {
+    if voyage.legs.any(leg => leg.grade == number) { continue }
+    name = printf.replace_control_chars(grade.name)
+    warnings.push(
+      "No leg burns {name} (line {grade.line}), so none is bought or used. Check its spelling."
+    )
+  }
+
+  warnings
+}
+
 fn purchases(logbook: Logbook) -> Text {
   voyage = logbook.voyage
   var rows: List<List<Text>> = [
@@ -44,7 +60,7 @@ fn purchases(logbook: Logbook) -> Text {
     rows.push([
       "{offer.day}",
       port_name(voyage, offer.day),
-      voyage.grades[offer.grade],
+      voyage.grades[offer.grade].name,
       "{delivery.tons()}",
       money(offer.price),
       money(offer.fee),
@@ -85,7 +101,7 @@ fn level_row(voyage: Voyage, take row: List<Text>, tanks: [Contents], day: Int) 
   for contents in tanks {
     if contents.tons > 0 and contents.fuel is some(fuel) {
       mark = if fuel.tested_on > day { "*" } else { "" }
-      row.push("{contents.tons} {voyage.grades[fuel.grade]}{mark}")
+      row.push("{contents.tons} {voyage.grades[fuel.grade].name}{mark}")
     } else {
       row.push("-")
     }
@@ -103,7 +119,7 @@ fn burn_order(logbook: Logbook) -> Text {
     var row: List<Text> = [
       "{number + 1}",
       voyage.next_port(passage.first_day).name,
-      voyage.grades[passage.leg.grade],
+      voyage.grades[passage.leg.grade].name,
       "{passage.leg.reserve}",
       "{passage.least_usable}",
     ]
@@ -120,19 +136,15 @@ fn burn_order(logbook: Logbook) -> Text {
 }
 
 fn balances(logbook: Logbook) -> Text {
-  var rows: List<List<Text>> = [["Grade", "Start", "Bought", "Burned", "Final", ""]]
-  for grade, name in logbook.voyage.grades {
-    balance = balance_of(logbook, grade)
-
-    // This is how a misspelled grade shows up.
-    note = if logbook.voyage.legs.any(leg => leg.grade == grade) { "" } else { "no leg burns it" }
+  var rows: List<List<Text>> = [["Grade", "Start", "Bought", "Burned", "Final"]]
+  for number, grade in logbook.voyage.grades {
+    balance = balance_of(logbook, number)
     rows.push([
-      name,
+      grade.name,
       "{balance.start}",
       "{balance.bought}",
       "{balance.burned}",
       "{balance.left}",
-      note,
     ])
   }
 

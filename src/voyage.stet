@@ -10,6 +10,9 @@ pub type Days = Int where 0 <= it <= max_days
 pub type Money = Decimal(2)
 pub type Price = Money where 0 <= it <= 100_000_000
 
+// The spelling and the line of the grade's first mention in the file.
+pub data Grade { name: Text, line: Int }
+
 // The fuel of one delivery. It may be burned from the start of the day `tested_on`.
 pub data Fuel { grade: Size, tested_on: Int }
 
@@ -28,9 +31,10 @@ pub data Leg { days: Days, grade: Size, tons: Tons, reserve: Tons } where days >
 // What one day of a leg burns, and the reserve that has to be left.
 pub data SeaDay { grade: Size, tons: Tons, reserve: Tons }
 
-// The ports, offers and legs are in the order that the ship meets them.
+// The grades are in the order that the file first names them. The ports, offers and legs are in the
+// order that the ship meets them.
 pub data Voyage {
-  grades: List<Text>,
+  grades: List<Grade>,
   tanks: List<Tank>,
   ports: List<Port>,
   offers: List<Offer>,

@@ -1,7 +1,7 @@
 // Reads a voyage from the text that the engineer writes. README.md describes the format.
 import unicode
 import ./voyage {
-  Days, Fuel, Leg, Money, Offer, Port, Price, Tank, Tons, Voyage, max_days, max_tons,
+  Days, Fuel, Grade, Leg, Money, Offer, Port, Price, Tank, Tons, Voyage, max_days, max_tons,
 }
 
 // `line` counts from 1, and is none for a mistake in the file as a whole.
@@ -9,8 +9,8 @@ pub data Mistake { line: Int?, message: Text }
 
 type BadLine { message: Text }
 
-// The voyage so far. `day` is the day that it has reached.
-type Reader { voyage: Voyage, reserve: Tons? = none, day: Days = 0 }
+// The voyage so far. `day` is the day that it has reached, and `line` is the one being read.
+type Reader { voyage: Voyage, reserve: Tons? = none, day: Days = 0, line: Int = 0 }
   claim @voyage.is_in_order()
   claim @day == @voyage.legs.sum(leg => leg.days)
   claim every port in @voyage.ports { port.day <= @day }
@@ -26,8 +26,9 @@ pub fn parse(text: Str) -> Voyage {
 
   var reader = Reader { voyage: Voyage { grades: [], tanks: [], ports: [], offers: [], legs: [] } }
   for index, line in text.replace("\r\n", "\n").replace("\r", "\n").lines() {
+    reader.line = index + 1
     reader.read_line(without_comment(line.words().list())) catch e {
-      fail Mistake { line: index + 1, message: e.message }
+      fail Mistake { line: reader.line, message: e.message }
     }
   }
 
@@ -143,10 +144,13 @@ fn Reader.read_leg(edit self, words: [Str]) {
   @day = arrival
 }
 
-// A grade keeps the spelling that it first had.
+// A grade keeps the spelling and the line that it first had.
 fn Reader.read_grade(edit self, name: Str) -> Size {
-  if @voyage.grades.find_where(known => is_same_name(known, name)) is some(grade) { return grade }
-  @voyage.grades.push(name)
+  if @voyage.grades.find_where(known => is_same_name(known.name, name)) is some(grade) {
+    return grade
+  }
+
+  @voyage.grades.push(Grade { name, line: @line })
   @voyage.grades.size - 1
 }
 

@@ -16,7 +16,7 @@ const every_part = """
 
 test "every part of the format is read" {
   expect parse(every_part) == Voyage {
-    grades: ["VLSFO", "MGO"],
+    grades: [Grade { name: "VLSFO", line: 3 }, Grade { name: "MGO", line: 4 }],
     tanks: [
       Tank { name: "1P", capacity: 600, tons: 420, fuel: Fuel { grade: 0, tested_on: 0 } },
       Tank { name: "1S", capacity: 600, tons: 100, fuel: Fuel { grade: 1, tested_on: 2 } },
@@ -173,7 +173,7 @@ test "names are read whole, and so is all that follows them" (picks: [u8; 3]) {
   comment =
     each("", " #", "\t# ", " # test 2 days", "\t#\t#6 # x", "\n#", "\n#port X", "\n \t##x y")
   expect parse(lines.map(line => line + comment).join("\n")) == Voyage {
-    grades: [grade],
+    grades: [Grade { name: grade, line: 2 + comment.count("\n") }],
     tanks: [Tank { name: tank, capacity: 9, tons: 8, fuel: Fuel { grade: 0, tested_on: 7 } }],
     ports: [Port { name: "{pier} East {pier}", day: 0 }, Port { name: pier, day: 3 }],
     offers: [Offer { day: 0, grade: 0, price: 6, fee: 5, test_days: 4 }],
@@ -187,5 +187,5 @@ test "nothing but a comment can be added to a line without being noticed" {
   added = each("", " ", "\t") + each(short_words()) + each("", " reserve 9 t", " test 9 days")
   text = lines[..=at].join("\n") + added + "\n" + lines[at + 1..].join("\n")
   voyage = parse(text) catch _ { return }
-  expect voyage != parse(every_part)
+  expect voyage != parse(lines.join("\n"))
 }
