@@ -1,5 +1,3 @@
-import arrays
-
 const every_part = """
   # A comment
   reserve 50 t
@@ -159,7 +157,8 @@ fn short_words() -> List<Text> {
 
 test "names are read whole, and so is all that follows them" (picks: [u8; 3]) {
   words = short_words()
-  [tank, grade, pier] = arrays.map(picks, pick => words[Int(pick) % words.size])
+  names = picks.map(pick => words[Int(pick) % words.size])
+  (tank, grade, pier) = (names[0], names[1], names[2])
   lines: List<Text> = [
     "reserve 1 t",
     "tank {tank} 9 t holds 8 t {grade} test 7 days",
