@@ -9,23 +9,27 @@ None.
 3. Each leg burns all that it needs, and only the grade that it requires.
 4. Usable fuel never falls below the reserve on any leg.
 5. Starting fuel plus purchases minus consumption equals final fuel, to the ton.
-6. The bill is right: fuel is bought only where it's sold, at its price, with one fee for each delivery.
-7. I'm never told that a plan is the cheapest, or that there's no plan, unless that's so. No plan saves more than I'm told that one could.
+6. The bill is right: fuel is bought only where it's sold, at its price, with one fee for each delivery, and the total includes the cleanings.
+7. I'm never told that a plan is the cheapest, or that there's no plan, unless that's so. No plan saves more than I'm told that one could. That goes for tanks with `takes` lines and cleanings too.
 8. No test, reserve or part of a name is dropped from a line, unless it's in a comment as README.md defines it.
 9. Every grade that no leg burns is pointed out with the answer, whether or not there's a plan, and no other grade is.
+10. No tank is given a grade that it doesn't take, or is filled without a cleaning that it needs, done in full while it's empty.
+11. Every cleaning that the plan needs is listed and billed once, and no other is.
 
 ## Other rules
 - A better grade can't stand in for the one that a leg requires. A leg burns its own grade, and only that grade counts toward its reserve.
 - The file gives one reserve for the voyage, and a leg may give its own.
 - A test may come back at sea. The fuel is usable from the start of that day.
 - Fuel is worth nothing at the end of the voyage, so the plan that spends least is best. To arrive with more, raise the last leg's reserve.
-- Any tank can hold any grade, once it's empty.
+- A tank that's filled and burned dry within one day isn't empty on that day, so a cleaning can't include it.
+- A cleaning is listed even if it takes 0 days or costs nothing. One of 0 days is ready on the day that it starts, which may be day 0.
 - A call takes no time. Fuel is delivered at the start of the day of arrival, and its test is counted from then, so fuel with a test of 0 days is usable at once.
 - A leg's consumption is spread evenly over its days, with the running total rounded up to a whole ton.
 - A tank is empty only at 0 t. Fuel is never pumped between tanks or off the ship, and every test is taken to pass.
 - One delivery may fill several tanks, for one fee. Nothing is bought at the last port.
-- The tank that will be refilled soonest is burned first, then the oldest tested fuel, and then the lowest tank.
+- The tank that must be empty soonest, for a cleaning or a fill, is burned first, then the oldest tested fuel, and then the lowest tank.
 - A tank's name and a grade are one word each, and their case is ignored. A grade that no leg burns is never bought, and keeps its row in the balance. A tank that holds 0 t of a grade still names it.
 - White space, between words and around a comment's `#`, is spaces, tabs and form feeds. A no-break space is part of a word.
 - A port's name may be several words. One that has `reserve`, `tank`, `sells` or `leg` before a number is refused, as two lines that were run together.
 - With no safe plan, the leg that's named is the first that can't be finished, or a later one if the effort ran out before that was settled. A lack of empty tanks is only blamed on a leg that the ship can reach. Otherwise the message says how early the trouble may start.
+- If the fuel aboard runs short before any more could be bought and tested, that's the reason given, even if no tank takes the grade.
