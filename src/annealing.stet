@@ -119,5 +119,6 @@ fn neighbor(problem: Problem, take layout: Layout, edit rng: Rng) -> Layout {
     }
   }
 
+  layout.drop_untaken(problem.voyage)
   layout
 }

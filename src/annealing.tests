@@ -2,7 +2,7 @@ import ./bill { total_cost }
 import ./exact_search { ExactSearch }
 import ./logbook { sail }
 import ./model { least_cents }
-import ./samples { medium_voyage, small_voyage }
+import ./samples { medium_voyage, small_voyage, with_takes }
 import ./schedule { plan_for }
 import ./voyage { Voyage }
 
@@ -16,7 +16,7 @@ fn annealed_cents(voyage: Voyage, work: Int) -> Int? {
 }
 
 test "what annealing finds is safe, and no cheaper than the model allows" (seed: u64) {
-  voyage = small_voyage(seed)
+  voyage = each(small_voyage(seed), with_takes(small_voyage(seed), seed))
   if annealed_cents(voyage, 50_000) is some(cents) {
     expect least_cents(voyage) is some(least) and least <= cents
   }

@@ -1,6 +1,6 @@
 // Branch and bound over every layout. It decides the offers in order: first whether to buy, and
-// then which tanks to set aside. It can be paused, and once it has finished, nothing cheaper
-// exists.
+// then which of the tanks that take it to set aside. It can be paused, and once it has finished,
+// nothing cheaper exists.
 import ./layout { Layout, Lot }
 import ./outlook { Outlook }
 import ./problem { Problem, Solution }
@@ -77,7 +77,7 @@ fn Branch.floor(self) -> Int { @floors.sum() }
 fn ExactSearch.with_offer(edit self, problem: Problem, branch: Branch) -> Branch? {
   if not problem.useful_offers.has(branch.offer) { return none }
   offer = problem.voyage.offers[branch.offer]
-  var next = Branch { ..branch, tank: 0 }
+  var next = Branch { ..branch, tank: try next_tank(problem.voyage, branch, 0) }
   next.fees[offer.grade] += offer.fee.units
   @repriced(problem, next, offer.grade)
 }
@@ -109,8 +109,14 @@ fn ExactSearch.without_tank(edit self, problem: Problem, branch: Branch, tank: S
 }
 
 fn after_tank(voyage: Voyage, branch: Branch, tank: Size) -> Branch {
-  if tank + 1 < voyage.tanks.size { return Branch { ..branch, tank: tank + 1 } }
+  if next_tank(voyage, branch, tank + 1) is some(next) { return Branch { ..branch, tank: next } }
   Branch { ..branch, offer: branch.offer + 1, tank: none }
+}
+
+// The first tank, from `first` on, that takes the offer's grade.
+fn next_tank(voyage: Voyage, branch: Branch, first: Size) -> Size? {
+  grade = voyage.offers[branch.offer].grade
+  first + try voyage.tanks[first..].find_where(tank => tank.takes(grade))
 }
 
 fn grade_in(voyage: Voyage, branch: Branch, tank: Size) -> Size? {
@@ -118,12 +124,14 @@ fn grade_in(voyage: Voyage, branch: Branch, tank: Size) -> Size? {
   voyage.offers[offer].grade
 }
 
-// Tanks of the same size and contents are interchangeable, so they're only tried in order.
+// Tanks of the same size, grades and contents are interchangeable, so they're only tried in order.
 fn has_declined_twin(voyage: Voyage, branch: Branch, tank: Size) -> Bool {
   this = voyage.tanks[tank]
   last_offer = branch.layout.last_offer(tank)
   for earlier, other in voyage.tanks[..tank] {
-    if other.capacity != this.capacity or branch.layout.last_offer(earlier) != last_offer {
+    if other.capacity != this.capacity
+        or other.intakes != this.intakes
+        or branch.layout.last_offer(earlier) != last_offer {
       continue
     }
 
@@ -136,10 +144,10 @@ fn has_declined_twin(voyage: Voyage, branch: Branch, tank: Size) -> Bool {
 }
 
 // If nothing can have been burned from the tank's last lot, another branch is as good without that
-// lot. The first purchase is an exception, since it's given every unused tank.
+// lot. The first purchase that the tank takes is an exception, since it's given every unused tank.
 fn would_waste_lot(problem: Problem, branch: Branch, tank: Size) -> Bool {
   last_offer = branch.layout.last_offer(tank) else return false
-  if branch.layout.first_offer() == last_offer { return false }
+  if branch.layout.first_offer_for(problem.voyage, tank) == last_offer { return false }
   fuel = problem.voyage.offers[last_offer].fuel()
   demand = problem.demands[fuel.grade]
   today = problem.voyage.offers[branch.offer].day
@@ -153,8 +161,9 @@ fn ExactSearch.repriced(edit self, problem: Problem, take branch: Branch, grade:
     next_offer += 1
     offer = problem.voyage.offers[branch.offer]
     if offer.grade == grade {
-      // The offer may yet get all of the undecided tanks.
-      tons = problem.voyage.tanks[tank..].sum(each => each.capacity)
+      // The offer may yet get all of the undecided tanks that take it.
+      tons =
+        problem.voyage.tanks[tank..].sum(each => if each.takes(grade) { each.capacity } else { 0 })
       lots.push(Lot {
         offer: branch.offer,
         tons,

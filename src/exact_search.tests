@@ -1,7 +1,7 @@
 import ./linear_model
 import ./logbook { sail }
 import ./model { least_cents }
-import ./samples { small_voyage, varied_voyage, voyage_of }
+import ./samples { small_voyage, varied_voyage, voyage_of, with_takes }
 import ./schedule { plan_for }
 
 fn cheapest(voyage: Voyage, work_per_run: Int) -> Solution? {
@@ -28,6 +28,16 @@ test "the sample voyages often have a plan, and often don't" {
   expect 120 <= planned <= 280
 }
 
+test "the search agrees with the model on tanks that take only some grades" {
+  set_time_limit(120s)
+  var planned = 0
+  for seed in 0..2000 {
+    planned += Int(expect_as_model(with_takes(small_voyage(u64(seed)), u64(seed))))
+  }
+
+  expect 400 <= planned <= 1400
+}
+
 // Annealing may hand the search any plan, so the floor has to hold with the worst one too.
 test "wherever the search pauses, its floor is at most the linear model's least cost" {
   set_time_limit(120s)
@@ -44,7 +54,7 @@ test "wherever the search pauses, its floor is at most the linear model's least 
   }
 }
 
-// The next two tests are at the edges of the search's shortcuts, which random voyages seldom reach.
+// The next tests are at the edges of the search's shortcuts, which random voyages seldom reach.
 test "tanks of one size aren't twins if they start with different tons, grades or tests" {
   first = each("5 t F", "2 t G", "2 t F test 2 days")
   expect expect_as_model(voyage_of("""
@@ -62,5 +72,26 @@ test "a delivery of a single ton isn't taken to be wasted" {
     port X; sells F at 1 fee 0 test 0 days; leg 1 day burns 1 t F
     port Y; sells F at 1 fee 0 test 0 days; leg 1 day burns 5 t F
     port Z
+    """))
+}
+
+test "tanks of one size aren't twins if they take different grades" {
+  expect expect_as_model(voyage_of("""
+    reserve 0 t; tank A 5 t holds 1 t F; tank B 5 t holds 1 t F; takes F
+    port X; leg 1 day burns 2 t F
+    port Y; sells F at 1 fee 0 test 0 days; sells G at 1 fee 0 test 0 days
+    leg 1 day burns 5 t F; leg 1 day burns 5 t G
+    port Z
+    """))
+}
+
+// The first delivery of G is given both unused tanks, though it only needs one.
+test "an unused tank is still free after the first delivery that it takes" {
+  expect expect_as_model(voyage_of("""
+    reserve 0 t; tank A 5 t; takes F; tank B 5 t; takes G; tank C 4 t; takes G
+    port X; sells F at 1 fee 0 test 0 days
+    sells G at 1 fee 0 test 2 days; sells G at 9 fee 0 test 0 days
+    leg 1 day burns 5 t F; leg 1 day burns 4 t G; leg 1 day burns 5 t G
+    port Y
     """))
 }

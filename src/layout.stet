@@ -31,7 +31,24 @@ pub fn Layout.uses(self, offer: Size) -> Bool {
   @cells[offer * @tank_count..(offer + 1) * @tank_count].has(true)
 }
 
-pub fn Layout.first_offer(self) -> Size? { (try @cells.find(true)) / @tank_count }
+// The first offer that's bought, of any grade that this tank takes.
+pub fn Layout.first_offer_for(self, voyage: Voyage, tank: Size) -> Size? {
+  for number, offer in voyage.offers {
+    if @uses(number) and voyage.tanks[tank].takes(offer.grade) { return number }
+  }
+
+  none
+}
+
+// Stops setting tanks aside for grades that they don't take.
+pub fn Layout.drop_untaken(edit self, voyage: Voyage) {
+  for tank, details in voyage.tanks {
+    if details.intakes.is_empty() { continue }
+    for number, offer in voyage.offers {
+      if @has(number, tank) and not details.takes(offer.grade) { @set(number, tank, false) }
+    }
+  }
+}
 
 pub fn Layout.last_offer(self, tank: Size) -> Size? {
   for offer in reverse 0..@cells.size / @tank_count {

@@ -2,7 +2,7 @@
 // shares no code with the search. It states the rules as sums, and splits cases for the two that
 // aren't sums: a fee is paid in full or not at all, and two deliveries never share a tank.
 import ./model
-import ./samples { small_voyage }
+import ./samples { small_voyage, with_takes }
 import ./simplex { Rule, Tableau }
 import ./voyage { Voyage }
 
@@ -48,7 +48,8 @@ fn spells_of(voyage: Voyage) -> List<Spell> {
   spells
 }
 
-// Untested fuel and the wrong grade have no variable for being burned.
+// Untested fuel and the wrong grade have no variable for being burned, and a grade that a tank
+// doesn't take has none for being loaded.
 fn portions_of(voyage: Voyage, spells: [Spell]) -> List<Portion> {
   var portions = List<Portion>()
   for tank, details in voyage.tanks {
@@ -64,6 +65,10 @@ fn portions_of(voyage: Voyage, spells: [Spell]) -> List<Portion> {
     }
 
     for offer, sold in voyage.offers {
+      if details.intakes.size > 0 and details.intakes.all(each => each.grade != sold.grade) {
+        continue
+      }
+
       tested_on = sold.day + sold.test_days
       portions.push(Portion {
         tank,
@@ -150,5 +155,10 @@ fn without(take tableau: Tableau, portions: [Portion], is_banned: fn(Portion) ->
 
 test "the two models agree" (seed: u64) {
   voyage = small_voyage(seed)
+  expect least_cents(voyage) == model.least_cents(voyage)
+}
+
+test "the two models agree on tanks that take only some grades" (seed: u64) {
+  voyage = with_takes(small_voyage(seed), seed)
   expect least_cents(voyage) == model.least_cents(voyage)
 }

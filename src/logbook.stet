@@ -12,6 +12,7 @@ pub data Contents { tons: Tons, fuel: Fuel? }
 pub type Breach =
   | wrong_shape
   | not_sold_here
+  | grade_not_taken
   | tank_not_empty
   | tank_overflows
   | fuel_not_usable
@@ -124,6 +125,7 @@ fn after_fill(voyage: Voyage, tank: Size, day: Size, contents: Contents, order: 
   fill = order.fill else return contents
   offer = voyage.offers.get(fill.offer) else fail Breach.not_sold_here
   if offer.day != day { fail Breach.not_sold_here }
+  if not voyage.tanks[tank].takes(offer.grade) { fail Breach.grade_not_taken }
   if contents.tons > 0 { fail Breach.tank_not_empty }
   if fill.tons > voyage.tanks[tank].capacity { fail Breach.tank_overflows }
   Contents { tons: fill.tons, fuel: offer.fuel() }

@@ -32,6 +32,13 @@ test "a tank can't be overfilled" {
   expect sail_crossing([burn(5), fill(0, 11)], [burn(3), burn(2)]) fails :tank_overflows
 }
 
+test "a tank is only filled with a grade that it takes, and burns whatever it starts with" {
+  plan = Plan { days: [[burn(5), fill(0, 4)], [burn(3), burn(2)]] }
+  text = crossing.replace("; tank B 10 t", "; takes G; tank B 10 t; takes G")
+  expect sail(voyage_of(text), plan) fails :grade_not_taken
+  expect sail(voyage_of(text.replace("B 10 t", "B 10 t; takes F")), plan) succeeds
+}
+
 test "fuel is only bought where it's sold" {
   expect sail_crossing([burn(5), fill(each(2, 3), 4)], [burn(3), burn(2)]) fails :not_sold_here
 }

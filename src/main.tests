@@ -352,3 +352,101 @@ test "a grade that's pointed out can't send commands to the terminal" with scena
     expect printed.contains("No leg burns H") and not printed.contains("\u{1b}")
   })
 }
+
+test "each tank is only filled with the grades that it takes" with scenarios {
+  input = """
+    reserve 100 t
+    tank 1P 600 t holds 300 t VLSFO
+      takes VLSFO
+    tank 1S 400 t
+      takes vlsfo
+    tank Diesel 300 t
+      takes MGO
+    tank Spare 100 t
+    port Singapore
+      sells VLSFO at 560 fee 4000 test 2 days
+    leg 3 days burns 300 t VLSFO
+    port Colombo
+      sells VLSFO at 640 fee 3000 test 2 days
+      sells MGO at 800 fee 2000 test 2 days
+    leg 7 days burns 700 t VLSFO
+    leg 1 day burns 100 t MGO
+    port Suez
+    """
+  stdout = """
+    PURCHASES
+    Day  Port       Grade  Tons   Price       Fee        Cost  Test back  Tanks
+      0  Singapore  VLSFO   500  560.00  4,000.00  284,000.00  day 2      1S: 400, Spare: 100
+      3  Colombo    VLSFO   300  640.00  3,000.00  195,000.00  day 5      1P: 300
+      3  Colombo    MGO     200  800.00  2,000.00  162,000.00  day 5      Diesel: 200
+
+    Total cost 641,000.00. No plan costs less.
+
+    TANK LEVELS (tons; * is waiting for its test)
+    Day  Port               1P          1S          Diesel    Spare
+                    size    600         400         300       100
+                    takes   VLSFO       VLSFO       MGO       any
+      0  Singapore  arrive  300 VLSFO   -           -         -
+                    leave   300 VLSFO   400 VLSFO*  -         100 VLSFO*
+      3  Colombo    arrive  -           400 VLSFO   -         100 VLSFO
+                    leave   300 VLSFO*  400 VLSFO   200 MGO*  100 VLSFO
+     11  Suez       arrive  100 VLSFO   -           100 MGO   -
+
+    BURN ORDER
+    Leg  Toward   Grade  Reserve  Least usable  Day  Tank    Tons
+      1  Colombo  VLSFO      100           100    0  1P       300
+      2  Suez     VLSFO      100           100    3  Spare    100
+                                                  4  1S       400
+                                                  8  1P       200
+      3  Suez     MGO        100           100   10  Diesel   100
+
+    BALANCE (tons)
+    Grade  Start  Bought  Burned  Final
+    VLSFO    300     800    1000    100
+    MGO        0     200     100    100
+
+    """
+  with_tool(() => {
+    expect run_command("-", input: input) == CommandResult { stdout }
+  })
+}
+
+test "a grade that no tank takes is the reason that there's no plan" with scenarios {
+  input = """
+    reserve 0 t
+    tank 1 400 t holds 300 t VLSFO
+      takes VLSFO
+    tank 2 400 t
+      takes VLSFO
+    port Lisbon
+    leg 3 days burns 300 t VLSFO
+    leg 1 day burns 0 t VLSFO
+    port Brest
+      sells MGO at 800 fee 2000 test 0 days
+    leg 2 days burns 200 t MGO
+    port Rotterdam
+    """
+  stderr = "refuel: no plan gets through leg 3 (toward Rotterdam) with its reserve of 0 t: "
+    + "no tank takes MGO\n"
+  with_tool(() => {
+    expect run_command("-", input: input) == CommandResult { exit_code: 1, stderr }
+  })
+}
+
+test "a takes line under a port is a mistake" with scenarios {
+  input = """
+    reserve 100 t
+    tank 1 400 t holds 300 t VLSFO
+
+      # It's piped for heavy fuel only.
+      takes VLSFO
+    port Lisbon
+      takes MGO
+    leg 1 day burns 100 t VLSFO
+    port Vigo
+    """
+  stderr = "refuel: line 7: 'takes' belongs straight under its tank\n"
+  with_tool(() => {
+    expect run_command("-", input: input) == CommandResult { exit_code: 2, stderr }
+  })
+}

@@ -49,6 +49,7 @@ fn maybe_buy(voyage: Voyage, costs: Costs, offer: Offer) -> Costs {
   for number, tank in voyage.tanks {
     for tanks, cents in copy after {
       if tanks[number].tons > 0 { continue }
+      if tank.intakes.size > 0 and tank.intakes.all(each => each.grade != offer.grade) { continue }
       for tons in 1..=tank.capacity {
         var filled = copy tanks
         filled[number] = Held { tons, grade: offer.grade, days_to_test: offer.test_days }

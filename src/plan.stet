@@ -40,10 +40,18 @@ pub spec fn may_burn(voyage: Voyage, plan: Plan, tank: Int, day: Int, grade: Int
     and fuel.tested_on <= day
 }
 
-// Fuel is bought where it's sold, and goes into an empty tank that has room for it.
+// A tank takes the grades that are listed for it, or any grade if none is.
+pub spec fn is_taken(voyage: Voyage, tank: Int, grade: Int) -> Bool {
+  details = voyage.tanks.get(tank) else return false
+  details.intakes.size == 0 or any intake in details.intakes { intake.grade == grade }
+}
+
+// Fuel is bought where it's sold, and goes into an empty tank that takes it and has room for it.
 pub spec fn fill_is_safe(voyage: Voyage, plan: Plan, tank: Int, day: Int) -> Bool {
   fill = order_for(plan, tank, day).fill else return true
-  voyage.offers.get(fill.offer)?.day == day
+  offer = voyage.offers.get(fill.offer) else return false
+  offer.day == day
+    and is_taken(voyage, tank, offer.grade)
     and level(voyage, plan, tank, day) == 0
     and fill.tons <= (voyage.tanks.get(tank)?.capacity else 0)
 }

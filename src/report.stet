@@ -7,7 +7,7 @@ import ./logbook { Contents, Logbook }
 import ./obstacle { Obstacle }
 import ./passages { passages }
 import ./planner { Planned }
-import ./voyage { Money, Voyage }
+import ./voyage { Money, Tank, Voyage }
 
 pub fn report(planned: Planned) -> Text {
   logbook = planned.logbook
@@ -27,6 +27,9 @@ pub fn explain(voyage: Voyage, obstacle: Obstacle) -> Text {
   cause = match obstacle.cause {
     :too_late(tons) =>
       "the {grade} aboard falls {tons} t short before any more can be bought and tested"
+    :no_room if not voyage.tanks.any(tank => tank.takes(leg.grade)) => "no tank takes {grade}"
+    :no_room if voyage.limits_grades() =>
+      "there aren't enough empty tanks ready for {grade} in time"
     :no_room => "there aren't enough empty tanks to load the {grade} in time"
     :unsettled(from_leg) =>
       "the trouble may start as early as leg {from_leg + 1}, and a higher --effort may find where"
@@ -85,6 +88,11 @@ fn tank_levels(logbook: Logbook) -> Text {
   var rows: List<List<Text>> = [["Day", "Port", ""], ["", "", "size"]]
   rows[0].append(voyage.tanks.map(tank => tank.name))
   rows[1].append(voyage.tanks.map(tank => "{tank.capacity}"))
+  if voyage.limits_grades() {
+    rows.push(["", "", "takes"])
+    rows[2].append(voyage.tanks.map(tank => grades_taken(voyage, tank)))
+  }
+
   for port in voyage.ports {
     arrival = logbook.mornings[port.day]
     rows.push(level_row(voyage, ["{port.day}", port.name, "arrive"], arrival, port.day))
@@ -95,6 +103,11 @@ fn tank_levels(logbook: Logbook) -> Text {
   }
 
   "TANK LEVELS (tons; * is waiting for its test)\n" + unicode.format_table(rows, [:right])
+}
+
+fn grades_taken(voyage: Voyage, tank: Tank) -> Text {
+  if tank.intakes.is_empty() { return "any" }
+  tank.intakes.map(intake => voyage.grades[intake.grade].name).join("/")
 }
 
 fn level_row(voyage: Voyage, take row: List<Text>, tanks: [Contents], day: Int) -> List<Text> {

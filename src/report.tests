@@ -56,3 +56,10 @@ test "the printed saving is never less than the linear model's plan would save" 
   // The search often stopped on a dearer plan, and often a cent less would have been untrue.
   expect beaten >= 20 and exactly >= 10
 }
+
+test "a tank with no takes line takes the grade too, so it's the room that's lacking" {
+  voyage =
+    voyage_of("reserve 5 t; tank A 9 t; takes G; tank B 1 t; port X; leg 1 day burns 1 t F; port Y")
+  expect explain(voyage, Obstacle { leg: 0, day: 0, cause: :no_room })
+    .ends_with(": there aren't enough empty tanks ready for F in time")
+}

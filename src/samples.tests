@@ -1,7 +1,7 @@
 // Voyages for the tests.
 import random
 import ./layout { Layout }
-import ./voyage { Money, Voyage }
+import ./voyage { Intake, Money, Voyage }
 import ./voyage_file
 
 // Reads a voyage whose lines are separated by semicolons or line breaks.
@@ -97,4 +97,21 @@ pub fn varied_voyage(seed: u64, port_count: Int) -> Voyage {
   }
 
   voyage_of(text + ";port End")
+}
+
+// The same voyage, with most tanks limited to some of its grades.
+pub fn with_takes(take voyage: Voyage, seed: u64) -> Voyage {
+  var rng = random.new(~seed), intakes = List<Intake>()
+  for edit tank in voyage.tanks {
+    if rng.chance(0.7) {  // Or it's like the last one.
+      intakes.clear()
+      for grade in 0..voyage.grades.size {
+        if rng.chance(0.7) { intakes.push(Intake { grade }) }
+      }
+    }
+
+    tank.intakes = intakes
+  }
+
+  voyage
 }

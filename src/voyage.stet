@@ -16,9 +16,18 @@ pub data Grade { name: Text, line: Int }
 // The fuel of one delivery. It may be burned from the start of the day `tested_on`.
 pub data Fuel { grade: Size, tested_on: Int }
 
-// `tons` and `fuel` are what the tank holds when the voyage starts.
-pub data Tank { name: Text, capacity: Tons, tons: Tons = 0, fuel: Fuel? = none }
-  where tons <= capacity, (tons == 0) == (fuel is none)
+// A grade that a tank may be filled with.
+pub data Intake { grade: Size }
+
+// `tons` and `fuel` are what the tank holds when the voyage starts. With no `intakes`, it takes any
+// grade.
+pub data Tank {
+  name: Text,
+  capacity: Tons,
+  tons: Tons = 0,
+  fuel: Fuel? = none,
+  intakes: List<Intake> = [],
+} where tons <= capacity, (tons == 0) == (fuel is none)
 
 // The ship calls at the start of `day`. The voyage starts on day 0.
 pub data Port { name: Text, day: Days }
@@ -52,6 +61,13 @@ pub spec fn Voyage.is_in_order(self) -> Bool {
     and every at in 1..@ports.size { @ports[at - 1].day < @ports[at].day }
     and every at in 1..@offers.size { @offers[at - 1].day <= @offers[at].day }
 }
+
+pub fn Tank.takes(self, grade: Size) -> Bool {
+  @intakes.is_empty() or @intakes.any(intake => intake.grade == grade)
+}
+
+// Whether the file has any `takes` line.
+pub fn Voyage.limits_grades(self) -> Bool { @tanks.any(tank => not tank.intakes.is_empty()) }
 
 pub fn Offer.fuel(self) -> Fuel { Fuel { grade: @grade, tested_on: @day + @test_days } }
 

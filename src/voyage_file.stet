@@ -1,7 +1,7 @@
 // Reads a voyage from the text that the engineer writes. README.md describes the format.
 import unicode
 import ./voyage {
-  Days, Fuel, Grade, Leg, Money, Offer, Port, Price, Tank, Tons, Voyage, max_days, max_tons,
+  Days, Fuel, Grade, Intake, Leg, Money, Offer, Port, Price, Tank, Tons, Voyage, max_days, max_tons,
 }
 
 // `line` counts from 1, and is none for a mistake in the file as a whole.
@@ -10,7 +10,14 @@ pub data Mistake { line: Int?, message: Text }
 type BadLine { message: Text }
 
 // The voyage so far. `day` is the day that it has reached, and `line` is the one being read.
-type Reader { voyage: Voyage, reserve: Tons? = none, day: Days = 0, line: Int = 0 }
+// `is_under_tank` says that a `takes` may come next.
+type Reader {
+  voyage: Voyage,
+  reserve: Tons? = none,
+  day: Days = 0,
+  line: Int = 0,
+  is_under_tank: Bool = false,
+}
   claim @voyage.is_in_order()
   claim @day == @voyage.legs.sum(leg => leg.days)
   claim every port in @voyage.ports { port.day <= @day }
@@ -56,11 +63,15 @@ fn Reader.read_line(edit self, words: [Str]) {
   match keyword {
     "reserve" => @read_reserve(words[1..])
     "tank" => @read_tank(words[1..])
+    "takes" => @read_intake(words[1..])
     "port" => @read_port(words[1..])
     "sells" => @read_offer(words[1..])
     "leg" => @read_leg(words[1..])
-    else => fail bad("a line starts with reserve, tank, port, sells or leg, and not '{keyword}'")
+    else =>
+      fail bad("a line starts with reserve, tank, takes, port, sells or leg, and not '{keyword}'")
   }
+
+  @is_under_tank = keyword is "tank" | "takes"
 }
 
 fn Reader.read_reserve(edit self, words: [Str]) {
@@ -96,6 +107,18 @@ fn Reader.read_tank(edit self, words: [Str]) {
 
 fn Reader.read_fuel(edit self, grade: Str, test_days: Str) -> Fuel {
   Fuel { grade: @read_grade(grade), tested_on: read_days(test_days) }
+}
+
+fn Reader.read_intake(edit self, words: [Str]) {
+  [name] = words else fail bad("expected 'takes GRADE'")
+  if not @is_under_tank { fail bad("'takes' belongs straight under its tank") }
+  grade = @read_grade(name)
+  edit tank = @voyage.tanks.last() else panic("a tank has just been read")
+  if tank.intakes.any(intake => intake.grade == grade) {
+    fail bad("tank '{tank.name}' already takes '{name}'")
+  }
+
+  tank.intakes.push(Intake { grade })
 }
 
 fn Reader.read_port(edit self, words: [Str]) {

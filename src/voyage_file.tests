@@ -46,7 +46,7 @@ test mistake_in {
   ""                                         => "the ship has no tanks"
   "tank A 5 t;port X"                        => "the voyage has no legs"
   "reserve 0 t;tank A 5 t;port X;leg 1 day burns 1 t F" => "the last leg has no port after it"
-  ";ship A"                                  => "2: a line starts with reserve, tank, port, sells or leg, and not 'ship'"
+  ";ship A"                                  => "2: a line starts with reserve, tank, takes, port, sells or leg, and not 'ship'"
   "reserve 5"                                => "1: expected 'reserve TONS t'"
   "reserve 5 t;reserve 6 t"                  => "2: the reserve is given twice"
   "port X;leg 1 day burns 1 t F reserve 1 t;reserve 6 t" =>
@@ -58,6 +58,11 @@ test mistake_in {
   "tank A 5 t holds 6 t F"                   => "1: a tank of 5 t can't hold 6 t"
   "tank A 5 t;tank a 5 t"                    => "2: there's already a tank named 'a'"
   "tank A 100000 t;tank B 1 t"               => "2: the tanks add up to more than 100000 t"
+  "takes F"                                  => "1: 'takes' belongs straight under its tank"
+  "tank A 5 t;reserve 5 t;takes F"           => "3: 'takes' belongs straight under its tank"
+  "tank A 5 t;takes F;port X;takes G"        => "4: 'takes' belongs straight under its tank"
+  "tank A 5 t;takes F G"                     => "2: expected 'takes GRADE'"
+  "tank A 5 t;takes F;takes G;takes f"       => "4: tank 'A' already takes 'f'"
   "port"                                     => "1: expected 'port NAME'"
   "port X;port Y"                            => "2: two ports need a leg between them"
   "sells F at 1 fee 0 test 0 days"           => "1: 'sells' belongs under a port"
@@ -187,4 +192,26 @@ test "nothing but a comment can be added to a line without being noticed" {
   text = lines[..=at].join("\n") + added + "\n" + lines[at + 1..].join("\n")
   voyage = parse(text) catch _ { return }
   expect voyage != parse(lines.join("\n"))
+}
+
+const with_takes = """
+  reserve 50 t
+  tank 1P 600 t holds 420 t HFO
+    takes MGO
+
+    # Blank lines and comments may come between.
+    takes vlsfo
+  tank 1S 600 t
+  port Genoa
+  tank 2 300 t
+    takes VLSFO
+  leg 5 days burns 210 t HFO
+  port Sines
+  """
+
+test "each takes line belongs to the tank above it, and names a grade" {
+  voyage = parse(with_takes)
+  expect voyage.grades.map(grade => "{grade.name} {grade.line}") == ["HFO 2", "MGO 3", "vlsfo 6"]
+  expect voyage.tanks.map(tank => tank.intakes)
+    == [[Intake { grade: 1 }, Intake { grade: 2 }], [], [Intake { grade: 2 }]]
 }
