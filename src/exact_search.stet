@@ -120,7 +120,7 @@ fn next_tank(voyage: Voyage, branch: Branch, first: Size) -> Size? {
 }
 
 fn grade_in(voyage: Voyage, branch: Branch, tank: Size) -> Size? {
-  offer = branch.layout.last_offer(tank) else return voyage.tanks[tank].fuel?.grade
+  offer = branch.layout.last_offer(tank) else return voyage.tanks[tank].starting_fuel()?.grade
   voyage.offers[offer].grade
 }
 
@@ -135,7 +135,8 @@ fn has_declined_twin(voyage: Voyage, branch: Branch, tank: Size) -> Bool {
       continue
     }
 
-    if last_offer is not none or (other.tons == this.tons and other.fuel == this.fuel) {
+    if last_offer is not none
+        or (other.tons == this.tons and other.starting_fuel() == this.starting_fuel()) {
       return true
     }
   }

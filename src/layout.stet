@@ -78,7 +78,7 @@ pub fn Layout.lots(self, voyage: Voyage, grade: Size) -> List<Lot> {
   }
 
   for number, tank in voyage.tanks {
-    if tank.fuel is some(fuel) and fuel.grade == grade {
+    if tank.starting_fuel() is some(fuel) and fuel.grade == grade {
       lots.push(Lot {
         offer: none,
         tons: tank.tons,

@@ -12,6 +12,7 @@ type Costs = Map<List<Held>, Int>
 // Returns none if there's no safe plan.
 pub fn least_cents(voyage: Voyage) -> Int? {
   start = voyage.tanks.map(tank => {
+    if tank.tons == 0 { return empty }
     fuel = tank.fuel else return empty
     Held { tons: tank.tons, grade: fuel.grade, days_to_test: fuel.tested_on }
   })

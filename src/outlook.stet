@@ -85,7 +85,10 @@ type Space { least: List<Int>, starting: List<List<Int>> }
 
 fn Space.new(voyage: Voyage) -> Space {
   starting = List.filled_by(voyage.grades.size, grade => {
-    least_sizes(voyage.tanks.filter(tank => tank.fuel?.grade == grade), tank => tank.tons)
+    least_sizes(
+      voyage.tanks.filter(tank => tank.starting_fuel()?.grade == grade),
+      tank => tank.tons,
+    )
   })
 
   Space { least: least_sizes(voyage.tanks, tank => tank.capacity), starting }

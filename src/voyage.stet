@@ -19,15 +19,15 @@ pub data Fuel { grade: Size, tested_on: Int }
 // A grade that a tank may be filled with.
 pub data Intake { grade: Size }
 
-// `tons` and `fuel` are what the tank holds when the voyage starts. With no `intakes`, it takes any
-// grade.
+// `tons` and `fuel` are what the tank holds when the voyage starts. An empty tank may still name
+// the last fuel that it held. With no `intakes`, it takes any grade.
 pub data Tank {
   name: Text,
   capacity: Tons,
   tons: Tons = 0,
   fuel: Fuel? = none,
   intakes: List<Intake> = [],
-} where tons <= capacity, (tons == 0) == (fuel is none)
+} where tons <= capacity, tons == 0 or fuel is not none
 
 // The ship calls at the start of `day`. The voyage starts on day 0.
 pub data Port { name: Text, day: Days }
@@ -60,6 +60,10 @@ pub spec fn Voyage.is_in_order(self) -> Bool {
     }
     and every at in 1..@ports.size { @ports[at - 1].day < @ports[at].day }
     and every at in 1..@offers.size { @offers[at - 1].day <= @offers[at].day }
+}
+
+pub fn Tank.starting_fuel(self) -> Fuel? {
+  if @tons > 0 { @fuel } else { none }
 }
 
 pub fn Tank.takes(self, grade: Size) -> Bool {

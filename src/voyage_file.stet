@@ -102,7 +102,7 @@ fn Reader.read_tank(edit self, words: [Str]) {
     fail bad("the tanks add up to more than {max_tons} t")
   }
 
-  @voyage.tanks.push(Tank { name, capacity, tons, fuel: if tons > 0 { fuel } else { none } })
+  @voyage.tanks.push(Tank { name, capacity, tons, fuel })
 }
 
 fn Reader.read_fuel(edit self, grade: Str, test_days: Str) -> Fuel {

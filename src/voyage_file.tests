@@ -18,7 +18,7 @@ test "every part of the format is read" {
     tanks: [
       Tank { name: "1P", capacity: 600, tons: 420, fuel: Fuel { grade: 0, tested_on: 0 } },
       Tank { name: "1S", capacity: 600, tons: 100, fuel: Fuel { grade: 1, tested_on: 2 } },
-      Tank { name: "2", capacity: 300 },
+      Tank { name: "2", capacity: 300, fuel: Fuel { grade: 1, tested_on: 0 } },
     ],
     ports: [Port { name: "Port Said", day: 0 }, Port { name: "Genoa", day: 6 }],
     offers: [Offer { day: 0, grade: 0, price: 585.50, fee: 4000, test_days: 1 }],
