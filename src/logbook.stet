@@ -1,10 +1,10 @@
 // Sails a plan day by day, and refuses it if it breaks a rule. Only a Logbook can be printed, so
 // the search for a plan doesn't have to be trusted.
 import ./plan {
-  Order, Plan, burn_is_safe, day_is_safe, fill_is_safe, is_safe, last_fuel, level, order_for,
-  tons_filled, usable_after,
+  Order, Plan, burn_is_safe, cleaning_due, cleaning_is_done, day_is_safe, fill_is_safe, is_safe,
+  last_fuel, level, order_for, tons_filled, usable_after,
 }
-import ./voyage { Fuel, SeaDay, Tons, Voyage, follows_legs }
+import ./voyage { Cleaning, Fuel, SeaDay, Tons, Voyage, follows_legs }
 
 // An empty tank still names the last fuel that it held.
 pub data Contents { tons: Tons, fuel: Fuel? }
@@ -14,6 +14,7 @@ pub type Breach =
   | not_sold_here
   | grade_not_taken
   | tank_not_empty
+  | tank_not_cleaned
   | tank_overflows
   | fuel_not_usable
   | tank_runs_dry
@@ -56,7 +57,7 @@ pub fn sail(voyage: Voyage, plan: Plan) -> Logbook {
     // Each morning so far is what the rules say that the plan leads to.
     invariant every past in 0..mornings.size { is_state_on(voyage, plan, past, mornings[past]) }
 
-    mornings.push(sail_day(voyage, plan, day, needs, mornings[day]))
+    mornings.push(sail_day(voyage, plan, day, needs, mornings))
   }
 
   Logbook { voyage, plan, sea_days, mornings }
@@ -87,31 +88,48 @@ pub fn Logbook.departure(self, day: Size) -> List<Contents> {
   })
 }
 
-// Returns the tanks at the end of the day.
+// The cleaning that a tank was given for its fill on a day, if it needed one.
+pub fn Logbook.cleaning(self, tank: Size, day: Size) -> Cleaning? {
+  require day < @sea_days.size, tank < @voyage.tanks.size
+  claim result == cleaning_due(@voyage, @plan, tank, day)
+
+  cleaning_needed(@voyage, tank, @mornings[day][tank], @plan.days[day][tank])
+}
+
+// Returns the tanks at the end of the day. `mornings` ends with this day's.
 fn sail_day(
   voyage: Voyage,
   plan: Plan,
   day: Size,
   needs: SeaDay,
-  morning: [Contents],
+  mornings: [List<Contents>],
 ) -> List<Contents> {
-  proved require day < plan.days.size and is_state_on(voyage, plan, day, morning)
+  proved require day < plan.days.size and mornings.size == day + 1
+  proved require every past in 0..mornings.size { is_state_on(voyage, plan, past, mornings[past]) }
+  proved require every past in 0..day { plan.days[past].size == voyage.tanks.size }
   claim succeeds == day_is_safe(voyage, plan, day, needs)
   claim if succeeds { is_state_on(voyage, plan, day + 1, result) }
 
   orders = plan.days[day]
+  morning = mornings[day]
   if orders.size != morning.size { fail Breach.wrong_shape }
   var evening = List<Contents>()
   for tank, order in orders {
     invariant evening.size == tank
     invariant every done in 0..tank {
       fill_is_safe(voyage, plan, done, day)
+        and cleaning_is_done(voyage, plan, done, day)
         and burn_is_safe(voyage, plan, done, day, needs.grade)
         and evening[done].tons == level(voyage, plan, done, day + 1)
         and evening[done].fuel == last_fuel(voyage, plan, done, day + 1)
     }
 
     filled = after_fill(voyage, tank, day, morning[tank], order)
+    if cleaning_needed(voyage, tank, morning[tank], order) is some(cleaning)
+        and not is_empty_between(plan, mornings, tank, day - cleaning.days, day) {
+      fail Breach.tank_not_cleaned
+    }
+
     evening.push(after_burn(day, needs.grade, filled, order.burn))
   }
 
@@ -129,6 +147,27 @@ fn after_fill(voyage: Voyage, tank: Size, day: Size, contents: Contents, order: 
   if contents.tons > 0 { fail Breach.tank_not_empty }
   if fill.tons > voyage.tanks[tank].capacity { fail Breach.tank_overflows }
   Contents { tons: fill.tons, fuel: offer.fuel() }
+}
+
+fn cleaning_needed(voyage: Voyage, tank: Size, contents: Contents, order: Order) -> Cleaning? {
+  offer = voyage.offers[(try order.fill).offer]
+  voyage.tanks[tank].cleaning_for(offer.grade, contents.fuel?.grade)
+}
+
+// A fill may be burned on its own day, so the mornings alone don't show that a tank stayed empty.
+fn is_empty_between(
+  plan: Plan,
+  mornings: [List<Contents>],
+  tank: Size,
+  from: Int,
+  to: Size,
+) -> Bool {
+  if from < 0 { return false }
+  for day in from..to {
+    if mornings[day][tank].tons > 0 or plan.days[day][tank].fill is not none { return false }
+  }
+
+  true
 }
 
 fn after_burn(day: Size, grade: Size, contents: Contents, tons: Tons) -> Contents {

@@ -69,3 +69,37 @@ test "a plan has to cover every day and every tank" {
   expect sail(voyage_of(crossing), Plan { days: [] }) fails :wrong_shape
   expect sail_crossing([burn(5)], [burn(5)]) fails :wrong_shape
 }
+
+// On day 3, tank A is filled with G. Before that it may be given a ton of F on day 1.
+fn sail_to_cleaning(holds: Str, cleaning_days: Int, first_days: List<Order>) -> Logbook {
+  voyage = voyage_of("""
+    reserve 0 t; tank A 10 t {holds}; takes F; takes G after cleaning {cleaning_days} days cost 5
+    port X; leg 1 day burns {first_days[0].burn} t F
+    port Y; sells F at 1 fee 0 test 0 days
+    leg 1 day burns {first_days[1].burn} t F; leg 1 day burns 0 t F
+    port Z; sells G at 1 fee 0 test 0 days; leg 1 day burns 1 t G
+    port End
+    """)
+  orders = first_days + [burn(0), fill(1, 1, 1)]
+  sail(voyage, Plan { days: orders.map(order => List.filled(1, order)) })
+}
+
+test "a tank has to be empty from the start of its cleaning's first day" {
+  logbook = sail_to_cleaning("holds 2 t F", 2, [burn(2), burn(0)])
+  expect logbook.cleaning(0, 3) == Cleaning { days: 2, cost: 5 }
+  expect sail_to_cleaning("holds 2 t F", 2, [burn(1), burn(1)]) fails :tank_not_cleaned
+}
+
+test "a cleaning may start on day 0, and no sooner" {
+  expect sail_to_cleaning("", 3, [burn(0), burn(0)]) succeeds
+  expect sail_to_cleaning(each("", "holds 0 t F"), 4, [burn(0), burn(0)]) fails :tank_not_cleaned
+}
+
+test "a tank that last held the same grade needs no cleaning" {
+  expect sail_to_cleaning("holds 0 t G", 4, [burn(0), burn(0)]).cleaning(0, 3) is none
+}
+
+test "a fill that's burned on its own day interrupts a cleaning, and makes one necessary" {
+  expect sail_to_cleaning("holds 0 t G", 1, [burn(0), fill(0, 1, 1)]).cleaning(0, 3) is not none
+  expect sail_to_cleaning("holds 0 t G", 2, [burn(0), fill(0, 1, 1)]) fails :tank_not_cleaned
+}

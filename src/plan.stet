@@ -1,6 +1,6 @@
 // A plan, and the rules that it has to keep. The rules are written for the prover, in terms of the
 // plan's whole history, and share no code with the logbook that enforces them.
-import ./voyage { Fuel, SeaDay, Tons, Voyage }
+import ./voyage { Cleaning, Fuel, SeaDay, Tons, Voyage }
 
 // The part of a delivery that goes into one tank.
 pub data Fill { offer: Size, tons: Tons } where tons >= 1
@@ -56,6 +56,28 @@ pub spec fn fill_is_safe(voyage: Voyage, plan: Plan, tank: Int, day: Int) -> Boo
     and fill.tons <= (voyage.tanks.get(tank)?.capacity else 0)
 }
 
+// The cleaning that a tank needs for its fill on a day: the one that's listed for the fill's grade,
+// unless that's the grade of the last fuel that the tank held.
+pub spec fn cleaning_due(voyage: Voyage, plan: Plan, tank: Int, day: Int) -> Cleaning? {
+  fill = try order_for(plan, tank, day).fill
+  grade = (try voyage.offers.get(fill.offer)).grade
+  if last_fuel(voyage, plan, tank, day)?.grade == grade { return none }
+  intakes = (try voyage.tanks.get(tank)).intakes
+  (try intakes.first_where(intake => intake.grade == grade)).cleaning
+}
+
+// Whether a tank has nothing in it at any time on a day.
+pub spec fn stays_empty(voyage: Voyage, plan: Plan, tank: Int, day: Int) -> Bool {
+  level(voyage, plan, tank, day) == 0 and order_for(plan, tank, day).fill is none
+}
+
+// A cleaning takes the days just before its fill, from day 0 on, and the tank is empty throughout.
+pub spec fn cleaning_is_done(voyage: Voyage, plan: Plan, tank: Int, day: Int) -> Bool {
+  cleaning = cleaning_due(voyage, plan, tank, day) else return true
+  day - cleaning.days >= 0
+    and every past in day - cleaning.days..day { stays_empty(voyage, plan, tank, past) }
+}
+
 // The engine gets only tested fuel of the right grade, and no more than the tank has.
 pub spec fn burn_is_safe(voyage: Voyage, plan: Plan, tank: Int, day: Int, grade: Int) -> Bool {
   order_for(plan, tank, day).burn == 0
@@ -75,7 +97,9 @@ pub spec fn day_is_safe(voyage: Voyage, plan: Plan, day: Int, needs: SeaDay) -> 
   orders = plan.days.get(day) else return false
   orders.size == voyage.tanks.size
     and every tank in 0..orders.size {
-      fill_is_safe(voyage, plan, tank, day) and burn_is_safe(voyage, plan, tank, day, needs.grade)
+      fill_is_safe(voyage, plan, tank, day)
+        and cleaning_is_done(voyage, plan, tank, day)
+        and burn_is_safe(voyage, plan, tank, day, needs.grade)
     }
     and orders.sum(order => order.burn) == needs.tons
     and usable_after(voyage, plan, day, needs.grade) >= needs.reserve

@@ -16,8 +16,11 @@ pub data Grade { name: Text, line: Int }
 // The fuel of one delivery. It may be burned from the start of the day `tested_on`.
 pub data Fuel { grade: Size, tested_on: Int }
 
-// A grade that a tank may be filled with.
-pub data Intake { grade: Size }
+// It takes the `days` days just before a delivery, and the tank is empty throughout.
+pub data Cleaning { days: Days, cost: Price }
+
+// A grade that a tank may be filled with, and the cleaning that it needs after any other.
+pub data Intake { grade: Size, cleaning: Cleaning? = none }
 
 // `tons` and `fuel` are what the tank holds when the voyage starts. An empty tank may still name
 // the last fuel that it held. With no `intakes`, it takes any grade.
@@ -68,6 +71,12 @@ pub fn Tank.starting_fuel(self) -> Fuel? {
 
 pub fn Tank.takes(self, grade: Size) -> Bool {
   @intakes.is_empty() or @intakes.any(intake => intake.grade == grade)
+}
+
+// The cleaning that a fill of `grade` needs, given the last grade that the tank held.
+pub fn Tank.cleaning_for(self, grade: Size, last_grade: Size?) -> Cleaning? {
+  if last_grade == grade { return none }
+  (try @intakes.first_where(intake => intake.grade == grade)).cleaning
 }
 
 // Whether the file has any `takes` line.

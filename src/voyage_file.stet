@@ -1,7 +1,8 @@
 // Reads a voyage from the text that the engineer writes. README.md describes the format.
 import unicode
 import ./voyage {
-  Days, Fuel, Grade, Intake, Leg, Money, Offer, Port, Price, Tank, Tons, Voyage, max_days, max_tons,
+  Cleaning, Days, Fuel, Grade, Intake, Leg, Money, Offer, Port, Price, Tank, Tons, Voyage, max_days,
+  max_tons,
 }
 
 // `line` counts from 1, and is none for a mistake in the file as a whole.
@@ -110,7 +111,13 @@ fn Reader.read_fuel(edit self, grade: Str, test_days: Str) -> Fuel {
 }
 
 fn Reader.read_intake(edit self, words: [Str]) {
-  [name] = words else fail bad("expected 'takes GRADE'")
+  (name, cleaning): (Str, Cleaning?) = match words {
+    [name] => (name, none)
+    [name, "after", "cleaning", days, "day" | "days", "cost", cost] =>
+      (name, Cleaning { days: read_days(days), cost: read_price(cost) })
+    else => fail bad("expected 'takes GRADE [after cleaning DAYS days cost COST]'")
+  }
+
   if not @is_under_tank { fail bad("'takes' belongs straight under its tank") }
   grade = @read_grade(name)
   edit tank = @voyage.tanks.last() else panic("a tank has just been read")
@@ -118,7 +125,7 @@ fn Reader.read_intake(edit self, words: [Str]) {
     fail bad("tank '{tank.name}' already takes '{name}'")
   }
 
-  tank.intakes.push(Intake { grade })
+  tank.intakes.push(Intake { grade, cleaning })
 }
 
 fn Reader.read_port(edit self, words: [Str]) {

@@ -61,7 +61,10 @@ test mistake_in {
   "takes F"                                  => "1: 'takes' belongs straight under its tank"
   "tank A 5 t;reserve 5 t;takes F"           => "3: 'takes' belongs straight under its tank"
   "tank A 5 t;takes F;port X;takes G"        => "4: 'takes' belongs straight under its tank"
-  "tank A 5 t;takes F G"                     => "2: expected 'takes GRADE'"
+  "tank A 5 t;takes F G"                     => "2: expected 'takes GRADE [after cleaning DAYS days cost COST]'"
+  "tank A 5 t;takes F after cleaning 2 days" => "2: expected 'takes GRADE [after cleaning DAYS days cost COST]'"
+  "tank A 5 t;takes F after cleaning 1.5 days cost 9" => "2: '1.5' isn't a whole number of days from 0 to 3650"
+  "tank A 5 t;takes F after cleaning 2 days cost 4.000" => "2: '4.000' isn't an amount from 0 to 100000000 with at most two decimal places"
   "tank A 5 t;takes F;takes G;takes f"       => "4: tank 'A' already takes 'f'"
   "port"                                     => "1: expected 'port NAME'"
   "port X;port Y"                            => "2: two ports need a leg between them"
@@ -200,11 +203,11 @@ const with_takes = """
     takes MGO
 
     # Blank lines and comments may come between.
-    takes vlsfo
+    takes vlsfo after cleaning 1 day cost 1500.50
   tank 1S 600 t
   port Genoa
   tank 2 300 t
-    takes VLSFO
+    takes VLSFO after cleaning 0 days cost 0
   leg 5 days burns 210 t HFO
   port Sines
   """
@@ -212,6 +215,9 @@ const with_takes = """
 test "each takes line belongs to the tank above it, and names a grade" {
   voyage = parse(with_takes)
   expect voyage.grades.map(grade => "{grade.name} {grade.line}") == ["HFO 2", "MGO 3", "vlsfo 6"]
-  expect voyage.tanks.map(tank => tank.intakes)
-    == [[Intake { grade: 1 }, Intake { grade: 2 }], [], [Intake { grade: 2 }]]
+  expect voyage.tanks.map(tank => tank.intakes) == [
+    [Intake { grade: 1 }, Intake { grade: 2, cleaning: Cleaning { days: 1, cost: 1500.50 } }],
+    [],
+    [Intake { grade: 2, cleaning: Cleaning { days: 0, cost: 0 } }],
+  ]
 }
