@@ -1,6 +1,7 @@
 // What a plan buys, and what that costs.
 part proofs/bill
 
+import ./cleanings { cents_for_cleaning, cleaning_cost }
 import ./logbook { Logbook }
 import ./plan { Fill, Order, Plan, cents_due, tons_bought, tons_from, tons_of_grade, tons_of_offer }
 import ./voyage { Money, Offer, Tons, Voyage }
@@ -75,8 +76,8 @@ pub fn deliveries(logbook: Logbook) -> List<Delivery> {
     bought_by_offer(logbook.voyage, logbook.plan, grade)
   }
 
-  // The deliveries cost what's due for the plan.
-  claim result.sum(delivery => cents_for(delivery)) == total_cents(logbook)
+  // The deliveries cost what's due for the plan's fuel.
+  claim result.sum(delivery => cents_for(delivery)) == cents_for_fuel(logbook)
 
   var bought = List<Delivery>()
   for number, offer in logbook.voyage.offers {
@@ -120,13 +121,17 @@ fn fills_from(orders: [Order], offer: Size) -> List<(Size, Tons)> {
 }
 
 // What's due for all of the voyage's offers, worked out from the plan and not from the list above.
-pub spec fn total_cents(logbook: Logbook) -> Int {
+spec fn cents_for_fuel(logbook: Logbook) -> Int {
   range_list(0, logbook.voyage.offers.size)
     .sum(offer => cents_due(logbook.voyage, logbook.plan, offer))
+}
+
+pub spec fn total_cents(logbook: Logbook) -> Int {
+  cents_for_fuel(logbook) + cents_for_cleaning(logbook, logbook.sea_days.size)
 }
 
 pub fn total_cost(logbook: Logbook) -> Money {
   claim result.units == total_cents(logbook)
 
-  deliveries(logbook).sum(each => each.cost())
+  deliveries(logbook).sum(each => each.cost()) + cleaning_cost(logbook)
 }

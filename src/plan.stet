@@ -136,6 +136,10 @@ pub spec fn cents_due(voyage: Voyage, plan: Plan, number: Int) -> Int {
   if tons > 0 { tons * offer.price.units + offer.fee.units } else { 0 }
 }
 
+pub spec fn cleaning_cents(voyage: Voyage, plan: Plan, tank: Int, day: Int) -> Int {
+  cleaning_due(voyage, plan, tank, day)?.cost.units else 0
+}
+
 // The harm that the rules are there to prevent: no tank ever spills, or gives fuel that it lacks.
 pub proof fn no_tank_spills_or_goes_below_empty(
   voyage: Voyage,

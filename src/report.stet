@@ -3,6 +3,7 @@ import printf
 import unicode
 import ./balance { balance_of }
 import ./bill { deliveries, total_cost }
+import ./cleanings { cleanings }
 import ./logbook { Contents, Logbook }
 import ./obstacle { Obstacle }
 import ./passages { passages }
@@ -12,7 +13,7 @@ import ./voyage { Money, Tank, Voyage }
 pub fn report(planned: Planned) -> Text {
   logbook = planned.logbook
   [
-    purchases(logbook),
+    purchases(logbook) + cleaning_section(logbook),
     verdict(total_cost(logbook), planned.possible_saving())
       + grade_warnings(logbook.voyage).map(warning => "{warning}\n").join(""),
     tank_levels(logbook),
@@ -75,6 +76,23 @@ fn purchases(logbook: Logbook) -> Text {
 
   if rows.size == 1 { return "PURCHASES\nNone are needed.\n" }
   "PURCHASES\n" + unicode.format_table(rows, [:right, :left, :left, :right, :right, :right, :right])
+}
+
+// It begins with a blank line, since a plan with no cleanings has no such section.
+fn cleaning_section(logbook: Logbook) -> Text {
+  var rows: List<List<Text>> = [["From", "Ready", "Tank", "For", "Cost"]]
+  for job in cleanings(logbook) {
+    rows.push([
+      "{job.from}",
+      "{job.ready}",
+      logbook.voyage.tanks[job.tank].name,
+      logbook.voyage.grades[job.grade].name,
+      money(job.cost),
+    ])
+  }
+
+  if rows.size == 1 { return "" }
+  "\nCLEANING\n" + unicode.format_table(rows, [:right, :right, :left, :left, :right])
 }
 
 fn verdict(cost: Money, saving: Money) -> Text {
