@@ -1,16 +1,27 @@
 // A second slow planner, written from the spec alone, whose time doesn't depend on the tons. It
-// shares no code with the search. It states the rules as sums, and splits cases for the two that
-// aren't sums: a fee is paid in full or not at all, and two deliveries never share a tank.
+// shares no code with the search. It states the rules as sums, and splits cases for the three that
+// aren't sums: a fee is paid in full or not at all, two deliveries never share a tank, and a tank
+// is cleaned when it has to be.
 import ./model
-import ./samples { small_voyage, with_takes }
+import ./samples { small_voyage, with_cleanings, with_takes }
 import ./simplex { Rule, Tableau }
-import ./voyage { Voyage }
+import ./voyage { Cleaning, Voyage }
 
-// Days of one leg, starting with `day`, after the first of which no test comes back.
+// Days of one leg, starting with `day`, after the first of which no test comes back and no
+// cleaning could start.
 type Spell { day: Int, grade: Int, tons: Int, reserve: Int }
 
 // A variable: the tons that go into one tank from one offer, and are burned in one spell.
 type Portion { tank: Size, offer: Int, grade: Int, loaded_on: Int, tested_on: Int, burned_on: Int }
+
+// What a case has decided: the offers whose fees it pays, the fills that it cleans for, and those
+// that it has made sure of. A fill is a tank and an offer. `cents` is the fees and the cleanings.
+type Choices {
+  paid: List<Int> = [],
+  cleaned: List<(Size, Int)> = [],
+  prepared: List<(Size, Int)> = [],
+  cents: Int = 0,
+}
 
 const starting_fuel = -1      // In place of an offer
 const kept = Int.max_value()  // In place of the day when it's burned
@@ -21,18 +32,26 @@ pub fn least_cents(voyage: Voyage) -> Int? {
   portions = portions_of(voyage, spells)
   prices = portions.map(portion => voyage.offers.get(portion.offer)?.price.units else 0)
   var least: Int? = none
-  explore(voyage, portions, Tableau(prices, rules_of(voyage, spells, portions)), [], edit least)
+  explore(
+    voyage,
+    portions,
+    Tableau(prices, rules_of(voyage, spells, portions)),
+    Choices {},
+    edit least,
+  )
   least
 }
 
 fn spells_of(voyage: Voyage) -> List<Spell> {
   tests = voyage.offers.map(offer => offer.day + offer.test_days)
     + voyage.tanks.filter_map(tank => tank.fuel?.tested_on)
+  lengths = voyage.tanks.flat_map(tank => tank.intakes.filter_map(each => each.cleaning?.days))
+  cleanings = lengths.flat_map(days => voyage.offers.map(offer => offer.day - days))
   var spells = List<Spell>(), today = 0
   for leg in voyage.legs {
     var burned = 0
     for day in 1..=leg.days {
-      if day == 1 or tests.has(today) {
+      if day == 1 or tests.has(today) or cleanings.has(today) {
         spells.push(Spell { day: today, grade: leg.grade, tons: 0, reserve: leg.reserve })
       }
 
@@ -126,26 +145,96 @@ fn rules_of(voyage: Voyage, spells: [Spell], portions: [Portion]) -> List<Rule> 
   rules
 }
 
-// Lowers `least` to the cost of any cheaper plan in this case, which pays the fees of `paid`.
-fn explore(voyage: Voyage, portions: [Portion], take case: Tableau, paid: [Int], edit least: Int?) {
-  fees = paid.sum(offer => voyage.offers[offer].fee.units)
-  cents = case.solve((least else Int.max_value()) - fees) else return
+// Lowers `least` to the cost of any cheaper plan in this case.
+fn explore(
+  voyage: Voyage,
+  portions: [Portion],
+  take case: Tableau,
+  chosen: Choices,
+  edit least: Int?,
+) {
+  cents = case.solve((least else Int.max_value()) - chosen.cents) else return
   used = case.in_use().filter_map(variable => portions.get(variable))
-  unpaid = used.first_where(each => each.offer != starting_fuel and not paid.has(each.offer))
+  unpaid = used.first_where(each => each.offer != starting_fuel and not chosen.paid.has(each.offer))
   mixed = used.filter(later => used.any(each => each.is_under(later))).min_by(each => each.offer)
+  dirty = used
+    .filter(
+      each => needs_cleaning(voyage, used, each)
+        and not chosen.prepared.has((each.tank, each.offer))
+    )
+    .min_by(each => each.offer)
   if unpaid?.offer is some(offer) {
-    explore(voyage, portions, case, paid + [offer], edit least)
+    fee = voyage.offers[offer].fee.units
+    paying = Choices { ..chosen, paid: chosen.paid + [offer], cents: chosen.cents + fee }
+    explore(voyage, portions, case, paying, edit least)
     not_bought = without(case, portions, each => each.offer == offer)
-    explore(voyage, portions, not_bought, paid, edit least)
+    explore(voyage, portions, not_bought, chosen, edit least)
   } else if mixed is some(later) {
     emptied = without(case, portions, each => each.is_under(later))
-    explore(voyage, portions, emptied, paid, edit least)
+    explore(voyage, portions, emptied, chosen, edit least)
     passed_over =
       without(case, portions, each => each.offer == later.offer and each.tank == later.tank)
-    explore(voyage, portions, passed_over, paid, edit least)
+    explore(voyage, portions, passed_over, chosen, edit least)
+  } else if dirty is some(fill) {
+    passed_over =
+      without(case, portions, each => each.offer == fill.offer and each.tank == fill.tank)
+    explore(voyage, portions, passed_over, chosen, edit least)
+    for since in starting_fuel..=fill.offer {
+      (ready, choices) = prepared_since(voyage, portions, case, chosen, fill, since) else continue
+      explore(voyage, portions, ready, choices, edit least)
+    }
   } else {
-    least = cents + fees
+    least = cents + chosen.cents
   }
+}
+
+fn listed_cleaning(voyage: Voyage, fill: Portion) -> Cleaning? {
+  (try voyage.tanks[fill.tank].intakes.first_where(each => each.grade == fill.grade)).cleaning
+}
+
+fn needs_cleaning(voyage: Voyage, used: [Portion], fill: Portion) -> Bool {
+  if fill.offer == starting_fuel or listed_cleaning(voyage, fill) is none { return false }
+  earlier = used.filter(each => each.tank == fill.tank and each.offer < fill.offer)
+  last =
+    earlier.max_by(each => each.offer) else return voyage.tanks[fill.tank].fuel?.grade != fill.grade
+  last.grade != fill.grade
+}
+
+// The case in which the fill's tank has had no other grade since the voyage began, or since it was
+// cleaned for the offer `since`.
+fn prepared_since(
+  voyage: Voyage,
+  portions: [Portion],
+  case: Tableau,
+  take chosen: Choices,
+  fill: Portion,
+  since: Int,
+) -> (Tableau, Choices)? {
+  chosen.prepared.push((fill.tank, fill.offer))
+  kept_for_it = without(
+    case,
+    portions,
+    each => each.tank == fill.tank and each.grade != fill.grade and since < each.offer < fill.offer,
+  )
+  if since == starting_fuel {
+    if voyage.tanks[fill.tank].fuel?.grade != fill.grade { return none }
+    return (kept_for_it, chosen)
+  }
+
+  cleaning = try listed_cleaning(voyage, fill)
+  first_day = voyage.offers[since].day - cleaning.days
+  if voyage.offers[since].grade != fill.grade or first_day < 0 { return none }
+  if not chosen.cleaned.has((fill.tank, since)) {
+    chosen.cleaned.push((fill.tank, since))
+    chosen.cents += cleaning.cost.units
+  }
+
+  emptied = without(
+    kept_for_it,
+    portions,
+    each => each.tank == fill.tank and each.offer < since and each.burned_on >= first_day,
+  )
+  (emptied, chosen)
 }
 
 fn without(take tableau: Tableau, portions: [Portion], is_banned: fn(Portion) -> Bool) -> Tableau {
@@ -161,4 +250,19 @@ test "the two models agree" (seed: u64) {
 test "the two models agree on tanks that take only some grades" (seed: u64) {
   voyage = with_takes(small_voyage(seed), seed)
   expect least_cents(voyage) == model.least_cents(voyage)
+}
+
+test "the two models agree on cleanings" {
+  set_time_limit(120s)
+  var dearer = 0
+  for seed in 0..2000 {
+    voyage = with_cleanings(small_voyage(u64(seed)), u64(seed), 300)
+    least = model.least_cents(voyage)
+    expect least_cents(voyage) == least
+    dearer += Int(
+      least is not none and least != least_cents(with_takes(small_voyage(u64(seed)), u64(seed)))
+    )
+  }
+
+  expect dearer >= 50  // The cleanings often matter.
 }

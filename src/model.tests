@@ -1,10 +1,11 @@
 // A slow planner, written from the spec alone. It tries every way to fill and burn, a ton at a
 // time.
-import ./voyage { Offer, Voyage }
+import ./voyage { Offer, Tank, Voyage }
 
-type Held { tons: Int, grade: Int, days_to_test: Int }
+// An empty tank keeps the grade that it last held. `days_empty` counts whole days.
+type Held { tons: Int, grade: Int, days_to_test: Int, days_empty: Int = 0 }
 
-const empty = Held { tons: 0, grade: 0, days_to_test: 0 }
+const empty = Held { tons: 0, grade: -1, days_to_test: 0 }
 
 // The least that it costs, in cents, to have the tanks in each state.
 type Costs = Map<List<Held>, Int>
@@ -12,7 +13,6 @@ type Costs = Map<List<Held>, Int>
 // Returns none if there's no safe plan.
 pub fn least_cents(voyage: Voyage) -> Int? {
   start = voyage.tanks.map(tank => {
-    if tank.tons == 0 { return empty }
     fuel = tank.fuel else return empty
     Held { tons: tank.tons, grade: fuel.grade, days_to_test: fuel.tested_on }
   })
@@ -31,7 +31,7 @@ pub fn least_cents(voyage: Voyage) -> Int? {
       }
 
       costs.retain((tanks, _) => usable(tanks, leg.grade) >= leg.reserve)
-      costs = next_day(costs)
+      costs = next_day(voyage, costs)
       today += 1
     }
   }
@@ -50,17 +50,26 @@ fn maybe_buy(voyage: Voyage, costs: Costs, offer: Offer) -> Costs {
   for number, tank in voyage.tanks {
     for tanks, cents in copy after {
       if tanks[number].tons > 0 { continue }
-      if tank.intakes.size > 0 and tank.intakes.all(each => each.grade != offer.grade) { continue }
+      cleaning = cents_to_prepare(tank, tanks[number], offer.grade) else continue
       for tons in 1..=tank.capacity {
         var filled = copy tanks
         filled[number] = Held { tons, grade: offer.grade, days_to_test: offer.test_days }
-        keep_cheaper(edit after, filled, cents + tons * offer.price.units)
+        keep_cheaper(edit after, filled, cents + cleaning + tons * offer.price.units)
       }
     }
   }
 
   for tanks, cents in costs { keep_cheaper(edit after, tanks, cents) }
   after
+}
+
+// Returns none if this empty tank can't be given the grade today.
+fn cents_to_prepare(tank: Tank, held: Held, grade: Int) -> Int? {
+  if tank.intakes.is_empty() { return 0 }
+  line = try tank.intakes.first_where(each => each.grade == grade)
+  cleaning = line.cleaning else return 0
+  if held.grade == grade { return 0 }
+  if held.days_empty >= cleaning.days { cleaning.cost.units } else { none }
 }
 
 fn usable(tanks: [Held], grade: Int) -> Int {
@@ -73,7 +82,7 @@ fn burn_a_ton(costs: Costs, grade: Int) -> Costs {
     for number, held in tanks {
       if usable([held], grade) == 0 { continue }
       var lower = copy tanks
-      lower[number] = if held.tons == 1 { empty } else { Held { ..held, tons: held.tons - 1 } }
+      lower[number] = Held { ..held, tons: held.tons - 1, days_empty: -1 }  // Today won't count.
       keep_cheaper(edit after, lower, cents)
     }
   }
@@ -81,12 +90,22 @@ fn burn_a_ton(costs: Costs, grade: Int) -> Costs {
   after
 }
 
-fn next_day(costs: Costs) -> Costs {
+fn next_day(voyage: Voyage, costs: Costs) -> Costs {
   var after: Costs = Map()
   for tanks, cents in costs {
-    older = tanks.map(held => Held { ..held, days_to_test: max(held.days_to_test - 1, 0) })
+    older = List.filled_by(tanks.size, number => a_day_older(voyage.tanks[number], tanks[number]))
     keep_cheaper(edit after, older, cents)
   }
 
   after
+}
+
+// To keep the states few, it forgets what no cleaning of this tank depends on.
+fn a_day_older(tank: Tank, held: Held) -> Held {
+  if held.tons > 0 {
+    return Held { tons: held.tons, grade: held.grade, days_to_test: max(held.days_to_test - 1, 0) }
+  }
+
+  longest = tank.intakes.filter_map(each => each.cleaning?.days).max() else return empty
+  Held { ..empty, grade: held.grade, days_empty: min(held.days_empty + 1, longest) }
 }

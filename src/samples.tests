@@ -1,7 +1,7 @@
 // Voyages for the tests.
 import random
 import ./layout { Layout }
-import ./voyage { Intake, Money, Voyage }
+import ./voyage { Cleaning, Fuel, Intake, Money, Voyage }
 import ./voyage_file
 
 // Reads a voyage whose lines are separated by semicolons or line breaks.
@@ -114,4 +114,28 @@ pub fn with_takes(take voyage: Voyage, seed: u64) -> Voyage {
   }
 
   voyage
+}
+
+// The voyage that `with_takes` gives, with many cleanings, which cost up to twice `cents`. An empty
+// tank may have last held any grade, or none.
+pub fn with_cleanings(voyage: Voyage, seed: u64, cents: Int) -> Voyage {
+  var rng = random.new(seed ^ 1), limited = with_takes(voyage, seed)
+  var cleanings: List<Cleaning?> = List.filled(voyage.grades.size, none)
+  for edit tank in limited.tanks {
+    for edit intake in tank.intakes {
+      if rng.chance(0.6) {  // Or it's like the last tank's.
+        cleaning = Cleaning { days: rng.below(4), cost: Money.units(rng.below(3) * cents) }
+        cleanings[intake.grade] = if rng.chance(0.8) { cleaning } else { none }
+      }
+
+      intake.cleaning = cleanings[intake.grade]
+    }
+
+    if tank.tons == 0 {
+      last = Fuel { grade: rng.below(voyage.grades.size), tested_on: 0 }
+      tank.fuel = if rng.chance(0.5) { last } else { none }
+    }
+  }
+
+  limited
 }
