@@ -11,8 +11,10 @@ const hot = 1.0
 const warm = 0.01
 const cold = 0.0003
 
-// One grade's part of a layout. `cents` includes the fees.
-type Share { lots: List<Lot>, cents: Int, shortfall: Int }
+// One grade's part of a layout. `cents` includes the fees, and `cleaning_cents` is on top of that.
+type Share { lots: List<Lot>, cleaning_cents: Int, cents: Int, shortfall: Int }
+
+fn Share.total(self) -> Int { @cents + @cleaning_cents }
 
 // `shares` has an item for each grade of `layout`.
 type Walk { layout: Layout, shares: List<Share>, work: Int = 0 }
@@ -27,7 +29,7 @@ pub fn anneal(problem: Problem, edit best: Solution?, edit rng: Rng, work: Int) 
   while walk.work < work {
     layout = neighbor(problem, walk.layout, edit rng)
     shares = walk.shares_of(problem, layout) else continue
-    cents = shares.sum(share => share.cents)
+    cents = shares.sum(share => share.total())
     if shares.all(share => share.shortfall == 0)
         and not (best is some(known) and known.cents <= cents) {
       best = Solution { layout, cents }
@@ -48,21 +50,22 @@ fn Walk.shares_of(edit self, problem: Problem, layout: Layout) -> List<Share>? {
   for grade, demand in problem.demands {
     @work += layout.size()
     lots = layout.lots(problem.voyage, grade)
+    cleaning_cents = layout.cleaning_cents(problem.voyage, grade)
     if @shares.get(grade) is some(known) and known.lots == lots {
-      shares.push(known)
+      shares.push(Share { ..known, cleaning_cents })
       continue
     }
 
     quantities = try buy(problem.voyage, demand, lots, demand.last_day())
     @work += quantities.work()
     cents = quantities.cents + quantities.fees(problem.voyage)
-    shares.push(Share { lots, cents, shortfall: quantities.shortfall })
+    shares.push(Share { lots, cleaning_cents, cents, shortfall: quantities.shortfall })
   }
 
   shares
 }
 
-// The dearest ton and fee, and a typical tankful, in cents.
+// The dearest ton and fee, and a typical tankful, in cents. The fee includes the dearest cleaning.
 type Scale { ton: F64, fee: F64, tankful: F64 }
 
 fn Scale.new(problem: Problem) -> Scale {
@@ -74,6 +77,8 @@ fn Scale.new(problem: Problem) -> Scale {
   }
 
   tanks = problem.voyage.tanks
+  cleanings = tanks.flat_map(tank => tank.intakes.filter_map(intake => intake.cleaning))
+  fee += F64(cleanings.map(cleaning => cleaning.cost.units).max() else 0)
   Scale { ton, fee, tankful: fee + ton * F64(tanks.sum(tank => tank.capacity)) / F64(tanks.size) }
 }
 
@@ -81,7 +86,7 @@ fn Scale.new(problem: Problem) -> Scale {
 fn Scale.energy(self, shares: [Share]) -> F64 {
   var energy = 0.0
   for share in shares {
-    energy += F64(share.cents)
+    energy += F64(share.total())
     if share.shortfall > 0 { energy += 2.0 * (@fee + @ton * F64(share.shortfall)) }
   }
 
@@ -119,6 +124,6 @@ fn neighbor(problem: Problem, take layout: Layout, edit rng: Rng) -> Layout {
     }
   }
 
-  layout.drop_untaken(problem.voyage)
+  layout.drop_unfit(problem.voyage)
   layout
 }

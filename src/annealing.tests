@@ -2,7 +2,7 @@ import ./bill { total_cost }
 import ./exact_search { ExactSearch }
 import ./logbook { sail }
 import ./model { least_cents }
-import ./samples { medium_voyage, small_voyage, with_takes }
+import ./samples { medium_voyage, small_voyage, with_cleanings, with_takes }
 import ./schedule { plan_for }
 import ./voyage { Voyage }
 
@@ -20,6 +20,16 @@ test "what annealing finds is safe, and no cheaper than the model allows" (seed:
   if annealed_cents(voyage, 50_000) is some(cents) {
     expect least_cents(voyage) is some(least) and least <= cents
   }
+}
+
+// A layout pays for cleaning a tank that then gets nothing, and its plan doesn't.
+test "with cleanings, what annealing finds is safe, and costs no more than it says" (seed: u64) {
+  voyage = with_cleanings(small_voyage(seed), seed, 300)
+  var best: Solution? = none, rng = random.new(7)
+  anneal(Problem(voyage), edit best, edit rng, 50_000)
+  solution = best else return
+  billed = total_cost(sail(voyage, plan_for(voyage, solution.layout))).units
+  expect least_cents(voyage) is some(least) and least <= billed <= solution.cents
 }
 
 // These are too large for the model, so each search is the other's check.

@@ -5,11 +5,11 @@ import ./layout { Layout, Lot }
 import ./outlook { Outlook }
 import ./problem { Problem, Solution }
 import ./quantities { buy }
-import ./voyage { Voyage }
+import ./voyage { Tank, Voyage }
 
 // The offers before `offer` are decided. If `tank` isn't none, `offer` will be bought, and the
-// tanks before that one are decided. For each grade, `fees` has those that are already due, and
-// `floors` has the least that the grade can cost in all.
+// tanks before that one are decided. For each grade, `fees` has those that are already due, with
+// the cleanings, and `floors` has the least that the grade can cost in all.
 type Branch { layout: Layout, offer: Size, tank: Size?, fees: List<Int>, floors: List<Int> }
 
 // `branches` are those still to be explored, with the next one last.
@@ -74,6 +74,9 @@ pub fn ExactSearch.run(edit self, problem: Problem, edit best: Solution?, more_w
 
 fn Branch.floor(self) -> Int { @floors.sum() }
 
+// The last offer that the tank is set aside for, of those that are decided.
+fn Branch.last_offer(self, tank: Size) -> Size? { @layout.offer_before(@offer, tank) }
+
 fn ExactSearch.with_offer(edit self, problem: Problem, branch: Branch) -> Branch? {
   if not problem.useful_offers.has(branch.offer) { return none }
   offer = problem.voyage.offers[branch.offer]
@@ -88,12 +91,20 @@ fn ExactSearch.without_offer(edit self, problem: Problem, branch: Branch) -> Bra
 }
 
 fn ExactSearch.with_tank(edit self, problem: Problem, branch: Branch, tank: Size) -> Branch? {
-  if has_declined_twin(problem.voyage, branch, tank) or would_waste_lot(problem, branch, tank) {
+  if branch.layout.is_too_soon(problem.voyage, branch.offer, tank)
+      or has_declined_twin(problem.voyage, branch, tank)
+      or would_waste_lot(problem, branch, tank) {
     return none
   }
 
   var next = after_tank(problem.voyage, branch, tank)
   next.layout.set(branch.offer, tank, true)
+  if branch.layout.cleaning_for(problem.voyage, branch.offer, tank) is some(cleaning) {
+    // No floor counts on a cleaning before it's decided.
+    bought = problem.voyage.offers[branch.offer].grade
+    next.fees[bought] += cleaning.cost.units
+    next.floors[bought] += cleaning.cost.units
+  }
 
   // The offer was priced as if it had this tank, so only the fuel that has to make way is affected.
   grade = grade_in(problem.voyage, branch, tank) else return next
@@ -101,8 +112,9 @@ fn ExactSearch.with_tank(edit self, problem: Problem, branch: Branch, tank: Size
 }
 
 fn ExactSearch.without_tank(edit self, problem: Problem, branch: Branch, tank: Size) -> Branch? {
-  // A tank that has never held fuel loses nothing by being set aside.
-  if grade_in(problem.voyage, branch, tank) is none { return none }
+  // A tank that has never held fuel loses nothing by being set aside, unless it may need cleaning.
+  is_unused = grade_in(problem.voyage, branch, tank) is none
+  if is_unused and not problem.voyage.tanks[tank].has_cleanings() { return none }
   next = after_tank(problem.voyage, branch, tank)
   if next.tank is none and not next.layout.uses(branch.offer) { return none }
   @repriced(problem, next, problem.voyage.offers[branch.offer].grade)
@@ -120,39 +132,49 @@ fn next_tank(voyage: Voyage, branch: Branch, first: Size) -> Size? {
 }
 
 fn grade_in(voyage: Voyage, branch: Branch, tank: Size) -> Size? {
-  offer = branch.layout.last_offer(tank) else return voyage.tanks[tank].starting_fuel()?.grade
+  offer = branch.last_offer(tank) else return voyage.tanks[tank].starting_fuel()?.grade
   voyage.offers[offer].grade
 }
 
 // Tanks of the same size, grades and contents are interchangeable, so they're only tried in order.
 fn has_declined_twin(voyage: Voyage, branch: Branch, tank: Size) -> Bool {
   this = voyage.tanks[tank]
-  last_offer = branch.layout.last_offer(tank)
+  last_offer = branch.last_offer(tank)
   for earlier, other in voyage.tanks[..tank] {
     if other.capacity != this.capacity
         or other.intakes != this.intakes
-        or branch.layout.last_offer(earlier) != last_offer {
+        or branch.layout.has(branch.offer, earlier)
+        or branch.last_offer(earlier) != last_offer {
       continue
     }
 
-    if last_offer is not none
-        or (other.tons == this.tons and other.starting_fuel() == this.starting_fuel()) {
-      return true
-    }
+    if last_offer is not none or start_alike(other, this) { return true }
   }
 
   false
 }
 
+// What an empty tank last held only matters to a cleaning.
+fn start_alike(a: Tank, b: Tank) -> Bool {
+  a.tons == b.tons
+    and a.starting_fuel() == b.starting_fuel()
+    and (a.fuel?.grade == b.fuel?.grade or not a.has_cleanings())
+}
+
 // If nothing can have been burned from the tank's last lot, another branch is as good without that
-// lot. The first purchase that the tank takes is an exception, since it's given every unused tank.
+// lot. The first purchase that the tank takes is an exception, since it's given every unused tank
+// that's never cleaned.
 fn would_waste_lot(problem: Problem, branch: Branch, tank: Size) -> Bool {
-  last_offer = branch.layout.last_offer(tank) else return false
-  if branch.layout.first_offer_for(problem.voyage, tank) == last_offer { return false }
+  last_offer = branch.last_offer(tank) else return false
+  if not problem.voyage.tanks[tank].has_cleanings()
+      and branch.layout.first_offer_for(problem.voyage, tank) == last_offer {
+    return false
+  }
+
   fuel = problem.voyage.offers[last_offer].fuel()
   demand = problem.demands[fuel.grade]
-  today = problem.voyage.offers[branch.offer].day
-  demand.burned_before(today) <= demand.burned_before(fuel.tested_on)
+  needed_on = branch.layout.needed_on(problem.voyage, branch.offer, tank)
+  demand.burned_before(needed_on) <= demand.burned_before(fuel.tested_on)
 }
 
 // Updates one grade's floor, or returns none if no layout in the branch can keep its reserve.

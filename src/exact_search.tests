@@ -1,7 +1,7 @@
 import ./linear_model
 import ./logbook { sail }
 import ./model { least_cents }
-import ./samples { small_voyage, varied_voyage, voyage_of, with_takes }
+import ./samples { Kind, small_voyage, voyage_of, with_cleanings, with_takes }
 import ./schedule { plan_for }
 
 fn cheapest(voyage: Voyage, work_per_run: Int) -> Solution? {
@@ -38,11 +38,22 @@ test "the search agrees with the model on tanks that take only some grades" {
   expect 400 <= planned <= 1400
 }
 
+test "the search agrees with the model on cleanings" {
+  set_time_limit(120s)
+  var planned = 0
+  for seed in 0..3000 {
+    planned += Int(expect_as_model(with_cleanings(small_voyage(u64(seed)), u64(seed), 300)))
+  }
+
+  expect 500 <= planned <= 2000
+}
+
 // Annealing may hand the search any plan, so the floor has to hold with the worst one too.
 test "wherever the search pauses, its floor is at most the linear model's least cost" {
   set_time_limit(120s)
+  kind = each(Kind.all)
   for seed in 600..900 {
-    voyage = varied_voyage(u64(seed), 3 + seed % 3)
+    voyage = kind.varied_voyage(seed)
     least = linear_model.least_cents(voyage) else continue
     problem = Problem(voyage)
     worst = Solution { layout: Layout(voyage), cents: Int.max_value() }
@@ -93,5 +104,25 @@ test "an unused tank is still free after the first delivery that it takes" {
     sells G at 1 fee 0 test 2 days; sells G at 9 fee 0 test 0 days
     leg 1 day burns 5 t F; leg 1 day burns 4 t G; leg 1 day burns 5 t G
     port Y
+    """))
+}
+
+test "empty tanks of one size aren't twins if only one needs cleaning" {
+  expect expect_as_model(voyage_of("""
+    reserve 0 t
+    tank A 5 t {each("", "holds 0 t F")}; takes G after cleaning 0 days cost 7
+    tank B 5 t holds 0 t G; takes G after cleaning 0 days cost 7
+    port X; sells G at 1 fee 0 test 0 days; leg 1 day burns 5 t G
+    port Y
+    """))
+}
+
+test "an unused tank isn't given the first delivery if it would then need cleaning" {
+  expect expect_as_model(voyage_of("""
+    reserve 0 t; tank A 5 t
+    tank B 5 t holds 0 t G; takes F; takes G after cleaning 0 days cost 7
+    port X; sells F at 1 fee 0 test 0 days; leg 1 day burns 5 t F
+    port Y; sells G at 1 fee 0 test 0 days; leg 1 day burns 10 t G
+    port Z
     """))
 }

@@ -169,7 +169,8 @@ fn explore(
     explore(voyage, portions, case, paying, edit least)
     not_bought = without(case, portions, each => each.offer == offer)
     explore(voyage, portions, not_bought, chosen, edit least)
-  } else if mixed is some(later) {
+  } else if mixed is some(later) and not (dirty is some(fill) and fill.offer <= later.offer) {
+    // Mending the earlier fault first makes for far fewer cases.
     emptied = without(case, portions, each => each.is_under(later))
     explore(voyage, portions, emptied, chosen, edit least)
     passed_over =

@@ -36,10 +36,17 @@ pub fn find_obstacle(voyage: Voyage, work: Int) -> Obstacle {
   Obstacle { leg: high, day: voyage.legs[..high].sum(leg => leg.days), cause }
 }
 
-// Makes all fuel free too, so that a search ends at the first plan that it finds.
+// Makes all fuel and cleaning free too, so that a search ends at the first plan that it finds.
 fn as_far_as(voyage: Voyage, last_leg: Size) -> Voyage {
   offers = voyage.offers.map(offer => Offer { ..offer, price: 0, fee: 0 })
-  Voyage { ..voyage, offers, legs: voyage.legs[..last_leg + 1] }
+  var tanks = voyage.tanks
+  for edit tank in tanks {
+    for edit intake in tank.intakes {
+      if edit intake.cleaning is some(cleaning) { cleaning.cost = 0 }
+    }
+  }
+
+  Voyage { ..voyage, tanks, offers, legs: voyage.legs[..last_leg + 1] }
 }
 
 type Finding = plan | no_plan | unknown

@@ -1,22 +1,28 @@
 import ./linear_model
 import ./model { least_cents }
-import ./samples { small_voyage, varied_voyage, voyage_of }
-import ./voyage { Fuel, Tank, Tons, max_tons }
+import ./samples { Kind, small_voyage, voyage_of, with_cleanings }
+import ./voyage { Cleaning, Fuel, Intake, Tank, Tons, max_tons }
 
 const plenty = 1_000_000_000
 
 test "the obstacle is the first leg that the model can't finish" (seed: u64) {
-  voyage = small_voyage(seed)
+  voyage = each(small_voyage(seed), with_cleanings(small_voyage(seed), seed, 300))
   if least_cents(voyage) is not none { return }
   leg = find_obstacle(voyage, plenty).leg
   expect least_cents(Voyage { ..voyage, legs: voyage.legs[..leg] }) is not none
   expect least_cents(Voyage { ..voyage, legs: voyage.legs[..leg + 1] }) is none
 }
 
-// Whether the linear model can sail the first `legs` legs. It's quicker if fuel is free.
+// Whether the linear model can sail the first `legs` legs. It's quicker if all is free.
 fn can_sail(voyage: Voyage, legs: Size) -> Bool {
   offers = voyage.offers.map(offer => Offer { ..offer, price: 0, fee: 0 })
-  linear_model.least_cents(Voyage { ..voyage, offers, legs: voyage.legs[..legs] }) is not none
+  tanks = voyage.tanks.map(tank => Tank { ..tank, intakes: tank.intakes.map(for_nothing) })
+  linear_model.least_cents(Voyage { ..voyage, tanks, offers, legs: voyage.legs[..legs] })
+    is not none
+}
+
+fn for_nothing(intake: Intake) -> Intake {
+  Intake { ..intake, cleaning: intake.cleaning.map(each => Cleaning { ..each, cost: 0 }) }
 }
 
 // Adds a huge empty tank for each grade, and a tank with some tested fuel.
@@ -53,8 +59,9 @@ fn expect_true(voyage: Voyage, obstacle: Obstacle) {
 test "in real tons, the leg and its cause are true, even if the effort runs out" {
   set_time_limit(120s)
   var causes = List<Cause>(), named_later = 0
+  kind = each(Kind.all)
   for seed in 600..900 {
-    voyage = varied_voyage(u64(seed), 3 + seed % 3)
+    voyage = kind.varied_voyage(seed)
     if can_sail(voyage, voyage.legs.size) { continue }
     first = find_obstacle(voyage, plenty)
     expect can_sail(voyage, first.leg) and first.cause is not :unsettled(_)

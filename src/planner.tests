@@ -1,9 +1,10 @@
 import random
 import ./bill { total_cost }
+import ./cleanings { cleanings }
 import ./linear_model
 import ./model { least_cents }
 import ./obstacle { Obstacle }
-import ./samples { medium_voyage, small_voyage, varied_voyage, voyage_of }
+import ./samples { Kind, medium_voyage, small_voyage, varied_voyage, voyage_of, with_cleanings }
 
 const plenty = 1_000_000_000
 
@@ -35,6 +36,21 @@ test "in real tons and cents, the bill is the linear model's least cost" {
   expect 300 <= planned <= 480  // Many have a plan, and many don't.
 }
 
+test "with cleanings too, the bill is the linear model's least cost" {
+  set_time_limit(120s)
+  var planned = 0, cleaned = 0
+  for seed in 600..1200 {
+    voyage = Kind.cleaned.varied_voyage(seed)
+    least = linear_model.least_cents(voyage)
+    expect_least_cost(voyage, least)
+    if least is none { continue }
+    planned += 1
+    cleaned += Int(cleanings(plan_voyage(voyage, plenty).logbook).size > 0)
+  }
+
+  expect 200 <= planned <= 480 and 50 <= cleaned <= planned - 50
+}
+
 test "with six ports that each sell both grades, the bill is the linear model's least cost" {
   set_time_limit(120s)
   voyage = medium_voyage(u64(each(0..6)))
@@ -42,7 +58,7 @@ test "with six ports that each sell both grades, the bill is the linear model's 
 }
 
 test "a search that's cut short never says more than it knows" (seed: u64, work: u16) {
-  voyage = small_voyage(seed)
+  voyage = each(small_voyage(seed), with_cleanings(small_voyage(seed), seed, 300))
   least = least_cents(voyage)
   planned = plan_voyage(voyage, work) catch e {
     expect e is :gave_up or least is none

@@ -1,6 +1,6 @@
 import ./linear_model
 import ./planner { plan_voyage }
-import ./samples { varied_voyage, voyage_of }
+import ./samples { Kind, voyage_of }
 
 test "the verdict gives the saving to the cent, and only a saving of 0 makes a plan the cheapest" {
   expect verdict(1234.50, 0) == "Total cost 1,234.50. No plan costs less.\n"
@@ -30,8 +30,9 @@ fn cents_after(printed: Str, words: Str) -> Int {
 test "the printed saving is never less than the linear model's plan would save" {
   set_time_limit(120s)
   var beaten = 0, exactly = 0
+  kind = each(Kind.all)
   for seed in 600..1200 {
-    voyage = varied_voyage(u64(seed), 3 + seed % 3)
+    voyage = kind.varied_voyage(seed)
     least = linear_model.least_cents(voyage) else continue
     for doublings in 8..20 {
       planned = plan_voyage(voyage, 1 << doublings) catch e {

@@ -139,3 +139,15 @@ pub fn with_cleanings(voyage: Voyage, seed: u64, cents: Int) -> Voyage {
 
   limited
 }
+
+pub type Kind = plain | cleaned
+
+// A varied voyage of 3 to 5 ports. Its cleanings cost from a few cents to about a tankful.
+pub fn Kind.varied_voyage(self, seed: Size) -> Voyage {
+  voyage = varied_voyage(u64(seed), 3 + seed % 3)
+  cents = [1, 1_000, 20_000][seed / 3 % 3] * voyage.tanks[0].capacity
+  match self {
+    :plain => voyage
+    :cleaned => with_cleanings(voyage, u64(seed), cents)
+  }
+}

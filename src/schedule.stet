@@ -8,7 +8,7 @@ import ./voyage { Fuel, SeaDay, Tons, Voyage }
 // A day after every voyage, for a tank that's never needed again.
 const no_deadline = Int.max_value()
 
-// The fuel in a tank, and the day when that tank is next filled.
+// The fuel in a tank, and the day when that tank is next cleaned or filled.
 type Stock { tank: Size, tons: Tons, fuel: Fuel?, empty_by: Int }
 
 // The layout has to be one that keeps the reserve.
@@ -33,18 +33,26 @@ fn tons_by_offer(voyage: Voyage, layout: Layout) -> List<Int> {
 }
 
 // A delivery goes first into the tanks that can keep it longest, which never makes it harder to
-// burn in time, and then into the largest, so that it takes up few.
+// burn in time, then into those that need no cleaning, and then into the largest, so that it takes
+// up few.
 fn add_fills(edit plan: Plan, voyage: Voyage, layout: Layout) {
   var next_use = List.filled(voyage.tanks.size, no_deadline)
   for offer, tons in reverse tons_by_offer(voyage, layout) {
     day = voyage.offers[offer].day
     tanks = List.filled_by(voyage.tanks.size, tank => tank).filter(tank => layout.has(offer, tank))
     var left = tons
-    for tank in tanks.sorted_by(tank => (-next_use[tank], -voyage.tanks[tank].capacity)) {
+    in_turn = tanks.sorted_by(
+      tank => (
+        -next_use[tank],
+        layout.cleaning_for(voyage, offer, tank) is not none,
+        -voyage.tanks[tank].capacity,
+      )
+    )
+    for tank in in_turn {
       share = min(left, voyage.tanks[tank].capacity)
       if share > 0 { plan.days[day][tank].fill = Fill { offer, tons: share } }
       left -= share
-      next_use[tank] = day
+      next_use[tank] = layout.needed_on(voyage, offer, tank)
     }
   }
 }
@@ -52,7 +60,7 @@ fn add_fills(edit plan: Plan, voyage: Voyage, layout: Layout) {
 fn add_burns(edit plan: Plan, voyage: Voyage, sea_days: [SeaDay]) {
   var stocks = List<Stock>()
   for number, tank in voyage.tanks {
-    empty_by = next_fill(plan, number, 0)
+    empty_by = next_needed(voyage, plan, number, tank.fuel?.grade, 0)
     stocks.push(Stock { tank: number, tons: tank.tons, fuel: tank.fuel, empty_by })
   }
 
@@ -60,7 +68,8 @@ fn add_burns(edit plan: Plan, voyage: Voyage, sea_days: [SeaDay]) {
     for tank in 0..stocks.size {
       fill = plan.days[day][tank].fill else continue
       fuel = voyage.offers[fill.offer].fuel()
-      stocks[tank] = Stock { tank, tons: fill.tons, fuel, empty_by: next_fill(plan, tank, day + 1) }
+      empty_by = next_needed(voyage, plan, tank, fuel.grade, day + 1)
+      stocks[tank] = Stock { tank, tons: fill.tons, fuel, empty_by }
     }
 
     var left = needs.tons
@@ -73,10 +82,15 @@ fn add_burns(edit plan: Plan, voyage: Voyage, sea_days: [SeaDay]) {
   }
 }
 
-fn next_fill(plan: Plan, tank: Size, from_day: Size) -> Int {
-  wait = plan.days[from_day..].find_where(orders => orders[tank].fill is not none)
-    else return no_deadline
-  from_day + wait
+// The day when a tank that holds `grade` has to be empty, for its next fill from `from_day` on.
+fn next_needed(voyage: Voyage, plan: Plan, tank: Size, grade: Size?, from_day: Size) -> Int {
+  for orders in plan.days[from_day..] {
+    if orders[tank].fill is some(fill) {
+      return voyage.tanks[tank].needed_on(voyage.offers[fill.offer], grade)
+    }
+  }
+
+  no_deadline
 }
 
 // Burning the tank that's needed soonest empties every tank in time, if any order does. After that

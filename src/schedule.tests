@@ -50,3 +50,24 @@ test "of two tanks with the same test, the one with less in it is burned first" 
     """
   expect levels(lines, []) == [[6, 5], [6, 3]]
 }
+
+test "a tank that's cleaned for a later delivery is burned before one that's filled sooner" {
+  lines = """
+    reserve 0 t; tank A 5 t holds 5 t F
+    tank B 9 t holds 9 t F; takes G after cleaning 3 days cost 1
+    port X; leg 1 day burns 9 t F; leg 2 days burns 5 t F
+    port Y; sells F at 1 fee 0 test 0 days; leg 1 day burns 5 t F
+    port Z; sells G at 1 fee 0 test 0 days; leg 1 day burns 9 t G
+    port End
+    """
+  expect levels(lines, [(0, 0), (1, 1)])[1] == [5, 0]
+}
+
+test "a delivery that fits in a tank that needs no cleaning goes there" {
+  lines = """
+    reserve 1 t; tank A 30 t; takes F after cleaning 0 days cost 0; tank B 10 t
+    port X; sells F at 1 fee 0 test 0 days; leg 1 day burns 5 t F
+    port Y
+    """
+  expect levels(lines, [(0, 0), (0, 1)]) == [[0, 0], [0, 1]]
+}

@@ -79,6 +79,13 @@ pub fn Tank.cleaning_for(self, grade: Size, last_grade: Size?) -> Cleaning? {
   (try @intakes.first_where(intake => intake.grade == grade)).cleaning
 }
 
+// The day when the tank has to be empty for a delivery, given the last grade that it held.
+pub fn Tank.needed_on(self, offer: Offer, last_grade: Size?) -> Int {
+  offer.day - (@cleaning_for(offer.grade, last_grade)?.days else 0)
+}
+
+pub fn Tank.has_cleanings(self) -> Bool { @intakes.any(intake => intake.cleaning is not none) }
+
 // Whether the file has any `takes` line.
 pub fn Voyage.limits_grades(self) -> Bool { @tanks.any(tank => not tank.intakes.is_empty()) }
 
