@@ -1,8 +1,8 @@
 // The least that the rest of a voyage can cost for one grade, given the tons bought so far.
 //
 // It's a lower bound, since it supposes that fuel of one grade can be mixed and pumped between
-// tanks at no cost. But it pays every fee, waits for tests, only puts a delivery into whole tanks,
-// and leaves starting fuel where it is.
+// tanks at no cost. But it pays every fee, waits for tests, only puts a delivery into whole tanks
+// that take it, and leaves starting fuel where it is.
 import ./curve { Curve, cheaper }
 import ./demand { Demand }
 import ./problem { Problem }
@@ -19,7 +19,7 @@ pub fn Outlook.new(problem: Problem, grade: Size) -> Outlook {
   var costs = Costs { first: problem.demands[grade].total(), cents: [0] }
   var curves: List<Curve> = [Curve.through(costs.first, costs.cents)]
   if not offers.is_empty() {
-    space = Space(problem.voyage)
+    space = Space(problem.voyage, grade)
     for offer in reverse offers {
       costs = costs_before(problem, space, offer, costs)
       curves.push(Curve.through(costs.first, costs.cents))
@@ -44,7 +44,8 @@ fn costs_before(problem: Problem, space: Space, number: Size, after: Costs) -> C
   price = offer.price.units
   others = space_for_other_grades(problem, space, offer)
   first = demand.needed_before(problem.horizon(offer.grade, number))
-  last = min(demand.total(), space.total() - demand.aboard(offer.day, 0))
+  last =
+    min(demand.total(), space.total() + space.elsewhere[offer.grade] - demand.aboard(offer.day, 0))
   var cents: List<Int?> = List.filled(max(last - first + 1, 0), none)
 
   // Each target is cheaper than all that are nearer, and the nearest is last.
@@ -79,30 +80,44 @@ fn space_for_other_grades(problem: Problem, space: Space, offer: Offer) -> Int {
   })
 }
 
-// `least[tons]` is the least total size of any tanks that can hold that much. For each grade,
-// `starting[grade][tons]` is that of any tanks that start the voyage with that much of it.
-type Space { least: List<Int>, starting: List<List<Int>> }
+// The tanks that take one grade. `least[tons]` is the least total size of any of them that can hold
+// that much. For each grade, `starting[grade][tons]` is how much of them it takes up, at least, if
+// that much of its starting fuel is left, and `elsewhere` is the most that the other tanks can
+// hold.
+type Space { least: List<Int>, starting: List<List<Int>>, elsewhere: List<Int> }
 
-fn Space.new(voyage: Voyage) -> Space {
+fn Space.new(voyage: Voyage, taken: Size) -> Space {
   starting = List.filled_by(voyage.grades.size, grade => {
     least_sizes(
       voyage.tanks.filter(tank => tank.starting_fuel()?.grade == grade),
+      taken,
       tank => tank.tons,
     )
   })
 
-  Space { least: least_sizes(voyage.tanks, tank => tank.capacity), starting }
+  others = voyage.tanks.filter(tank => not tank.takes(taken))
+  elsewhere =
+    List.filled_by(voyage.grades.size, grade => others.sum(tank => most_held(tank, grade)))
+  least = least_sizes(voyage.tanks.filter(tank => tank.takes(taken)), taken, tank => tank.capacity)
+  Space { least, starting, elsewhere }
 }
 
-// For each number of tons, the least total size of any of these tanks that hold that much.
-fn least_sizes(tanks: [Tank], holds: fn(Tank) -> Tons) -> List<Int> {
+fn most_held(tank: Tank, grade: Size) -> Tons {
+  if tank.takes(grade) { return tank.capacity }
+  if tank.fuel?.grade == grade { tank.tons } else { 0 }
+}
+
+// For each number of tons, the least total size of any of these tanks that hold that much. Only
+// those that take the grade `taken` count toward the size.
+fn least_sizes(tanks: [Tank], taken: Size, holds: fn(Tank) -> Tons) -> List<Int> {
   total = tanks.sum(tank => holds(tank))
   var least = List.filled(total + 1, tanks.sum(tank => tank.capacity))
   least[0] = 0
   for tank in tanks {
     held = holds(tank)
+    size = if tank.takes(taken) { tank.capacity } else { 0 }
     for tons in reverse 1..=total {
-      least[tons] = min(least[tons], tank.capacity + least[max(tons - held, 0)])
+      least[tons] = min(least[tons], size + least[max(tons - held, 0)])
     }
   }
 
@@ -111,12 +126,13 @@ fn least_sizes(tanks: [Tank], holds: fn(Tank) -> Tons) -> List<Int> {
 
 fn Space.total(self) -> Int { @least.size - 1 }
 
-// More than the ship can hold takes up all of it.
+// More than these tanks can hold takes up all of them.
 fn Space.to_hold(self, tons: Int) -> Int { @least[min(tons, @total())] }
 
 // The least that a grade takes up at the start of a day, if `bought` tons have been bought.
 // Starting fuel that can't have been burned yet is still in its own tanks, however large they are.
 fn Space.for_grade(self, demand: Demand, day: Int, bought: Int) -> Int {
   unburned = max(demand.aboard(day, 0), 0)
-  max(@to_hold(demand.aboard(day, bought)), @starting[demand.grade][unburned])
+  here = max(demand.aboard(day, bought) - @elsewhere[demand.grade], 0)
+  max(@to_hold(here), @starting[demand.grade][unburned])
 }

@@ -28,3 +28,14 @@ test "the outlook pays the fees, and knows that a part-full tank can't be topped
     """)
   expect floor_of(voyage) == (20 + 6 * 1 + 30 + 3 * 9) * 100
 }
+
+test "the outlook only has room in the tanks that take the grade" {
+  voyage = voyage_of("""
+    reserve 0 t; tank A 10 t holds 3 t F; takes G; tank B 6 t; takes F
+    port X; sells F at 1 fee 20 test 0 days; leg 1 day burns 8 t F
+    port Y; sells F at 9 fee 30 test 0 days; leg 1 day burns 1 t F
+    port Z; sells F at 9 fee 30 test 0 days; leg 1 day burns 4 t F
+    port End
+    """)
+  expect floor_of(voyage) == (20 + 6 * 1 + 30 + 4 * 9) * 100
+}
