@@ -2,7 +2,7 @@
 // then which of the tanks that take it to set aside. It can be paused, and once it has finished,
 // nothing cheaper exists.
 import ./layout { Layout, Lot }
-import ./outlook { Outlook }
+import ./outlooks { Dirty, Outlooks }
 import ./problem { Problem, Solution }
 import ./quantities { buy }
 import ./voyage { Tank, Voyage }
@@ -13,7 +13,7 @@ import ./voyage { Tank, Voyage }
 type Branch { layout: Layout, offer: Size, tank: Size?, fees: List<Int>, floors: List<Int> }
 
 // `branches` are those still to be explored, with the next one last.
-pub type ExactSearch { outlooks: List<Outlook>, branches: List<Branch>, work: Int = 0 }
+pub type ExactSearch { outlooks: Outlooks, branches: List<Branch>, work: Int = 0 }
 
 pub fn ExactSearch.new(problem: Problem) -> ExactSearch {
   grade_count = problem.demands.size
@@ -25,8 +25,7 @@ pub fn ExactSearch.new(problem: Problem) -> ExactSearch {
     floors: List.filled(grade_count, 0),
   }
 
-  outlooks = List.filled_by(grade_count, grade => Outlook(problem, grade))
-  var search = ExactSearch { outlooks, branches: [] }
+  var search = ExactSearch { outlooks: Outlooks(problem), branches: [] }
   for grade in 0..grade_count {
     root = search.repriced(problem, root, grade) else return search
   }
@@ -100,10 +99,9 @@ fn ExactSearch.with_tank(edit self, problem: Problem, branch: Branch, tank: Size
   var next = after_tank(problem.voyage, branch, tank)
   next.layout.set(branch.offer, tank, true)
   if branch.layout.cleaning_for(problem.voyage, branch.offer, tank) is some(cleaning) {
-    // No floor counts on a cleaning before it's decided.
     bought = problem.voyage.offers[branch.offer].grade
     next.fees[bought] += cleaning.cost.units
-    next.floors[bought] += cleaning.cost.units
+    next = try @repriced(problem, next, bought)
   }
 
   // The offer was priced as if it had this tank, so only the fuel that has to make way is affected.
@@ -177,6 +175,25 @@ fn would_waste_lot(problem: Problem, branch: Branch, tank: Size) -> Bool {
   demand.burned_before(needed_on) <= demand.burned_before(fuel.tested_on)
 }
 
+// The tanks whose next fill of this grade needs a cleaning that hasn't been paid for. It leaves out
+// those that an offer of the grade may yet be given, since that's priced as if it had them.
+fn dirty_tanks(voyage: Voyage, branch: Branch, grade: Size) -> List<Dirty> {
+  var dirty = List<Dirty>()
+  for tank, details in voyage.tanks {
+    if not details.has_cleanings() { continue }
+    if branch.tank is some(next) and tank >= next and voyage.offers[branch.offer].grade == grade {
+      continue
+    }
+
+    last_grade = branch.layout.grade_before(voyage, voyage.offers.size, tank)
+    if details.cleaning_for(grade, last_grade) is some(cleaning) {
+      dirty.push(Dirty { tank, cents: cleaning.cost.units })
+    }
+  }
+
+  dirty
+}
+
 // Updates one grade's floor, or returns none if no layout in the branch can keep its reserve.
 fn ExactSearch.repriced(edit self, problem: Problem, take branch: Branch, grade: Size) -> Branch? {
   var lots = branch.layout.lots(problem.voyage, grade), next_offer = branch.offer
@@ -204,7 +221,8 @@ fn ExactSearch.repriced(edit self, problem: Problem, take branch: Branch, grade:
   so_far = quantities.buy_more(demand.total())
   @work += quantities.work()
   if quantities.shortfall > 0 { return none }
-  floor = branch.fees[grade] + try so_far.least_sum(@outlooks[grade].from(next_offer))
+  dirty = dirty_tanks(problem.voyage, branch, grade)
+  floor = branch.fees[grade] + try @outlooks.least(problem, grade, next_offer, so_far, dirty)
   branch.floors[grade] = max(branch.floors[grade], floor)
   branch
 }

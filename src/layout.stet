@@ -55,7 +55,8 @@ pub fn Layout.cleaning_for(self, voyage: Voyage, offer: Size, tank: Size) -> Cle
   voyage.tanks[tank].cleaning_for(voyage.offers[offer].grade, @grade_before(voyage, offer, tank))
 }
 
-fn Layout.grade_before(self, voyage: Voyage, offer: Size, tank: Size) -> Size? {
+// The grade that the tank is last set aside for before this offer, or else that it first held.
+pub fn Layout.grade_before(self, voyage: Voyage, offer: Size, tank: Size) -> Size? {
   earlier = @offer_before(offer, tank) else return voyage.tanks[tank].fuel?.grade
   voyage.offers[earlier].grade
 }

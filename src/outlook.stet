@@ -8,26 +8,34 @@ import ./demand { Demand }
 import ./problem { Problem }
 import ./voyage { Offer, Tank, Tons, Voyage }
 
+// Pricing one number of tons takes about as long as looking at this many arcs of a flow.
+const work_per_ton = 4
+
 // `curves[i]` is for when `offers[i..]` are still to come. The last is for when none are.
-pub type Outlook { offers: List<Size>, curves: List<Curve> }
+// `work` is a measure of the time that it took to make.
+pub type Outlook { offers: List<Size>, curves: List<Curve>, pub readonly work: Int }
 
 // `cents[i]` is the least still to pay, if `first + i` tons have been bought.
 type Costs { first: Int, cents: List<Int?> }
 
-pub fn Outlook.new(problem: Problem, grade: Size) -> Outlook {
+// The tanks in `closed` are treated as if they didn't take the grade.
+pub fn Outlook.new(problem: Problem, grade: Size, closed: [Size]) -> Outlook {
   offers = problem.useful_offers.filter(offer => problem.voyage.offers[offer].grade == grade)
   var costs = Costs { first: problem.demands[grade].total(), cents: [0] }
   var curves: List<Curve> = [Curve.through(costs.first, costs.cents)]
+  var work = 0
   if not offers.is_empty() {
-    space = Space(problem.voyage, grade)
+    space = Space(problem.voyage, grade, closed)
+    work += space.total() * problem.voyage.tanks.size
     for offer in reverse offers {
       costs = costs_before(problem, space, offer, costs)
+      work += costs.cents.size * work_per_ton
       curves.push(Curve.through(costs.first, costs.cents))
     }
   }
 
   curves.reverse()
-  Outlook { offers, curves }
+  Outlook { offers, curves, work }
 }
 
 pub fn Outlook.from(self, next_offer: Size) -> read Curve {
@@ -44,8 +52,10 @@ fn costs_before(problem: Problem, space: Space, number: Size, after: Costs) -> C
   price = offer.price.units
   others = space_for_other_grades(problem, space, offer)
   first = demand.needed_before(problem.horizon(offer.grade, number))
-  last =
-    min(demand.total(), space.total() + space.elsewhere[offer.grade] - demand.aboard(offer.day, 0))
+  last = min(
+    demand.total(),
+    space.total() + space.grades[offer.grade].elsewhere - demand.aboard(offer.day, 0),
+  )
   var cents: List<Int?> = List.filled(max(last - first + 1, 0), none)
 
   // Each target is cheaper than all that are nearer, and the nearest is last.
@@ -80,44 +90,50 @@ fn space_for_other_grades(problem: Problem, space: Space, offer: Offer) -> Int {
   })
 }
 
-// The tanks that take one grade. `least[tons]` is the least total size of any of them that can hold
-// that much. For each grade, `starting[grade][tons]` is how much of them it takes up, at least, if
-// that much of its starting fuel is left, and `elsewhere` is the most that the other tanks can
-// hold.
-type Space { least: List<Int>, starting: List<List<Int>>, elsewhere: List<Int> }
+// The tanks that are open to one grade. `least[tons]` is the least total size of any of them that
+// can hold that much. `grades` has an item for each grade of the voyage.
+type Space { least: List<Int>, grades: List<Room> }
 
-fn Space.new(voyage: Voyage, taken: Size) -> Space {
-  starting = List.filled_by(voyage.grades.size, grade => {
-    least_sizes(
-      voyage.tanks.filter(tank => tank.starting_fuel()?.grade == grade),
-      taken,
-      tank => tank.tons,
-    )
-  })
+// `starting[tons]` is the least total size of any open tanks that start the voyage with that much
+// of a grade. The other tanks start with `starting_elsewhere` of it, and can hold `elsewhere`.
+type Room { starting: List<Int>, starting_elsewhere: Int, elsewhere: Int }
 
-  others = voyage.tanks.filter(tank => not tank.takes(taken))
-  elsewhere =
-    List.filled_by(voyage.grades.size, grade => others.sum(tank => most_held(tank, grade)))
-  least = least_sizes(voyage.tanks.filter(tank => tank.takes(taken)), taken, tank => tank.capacity)
-  Space { least, starting, elsewhere }
+fn Space.new(voyage: Voyage, taken: Size, closed: [Size]) -> Space {
+  var open = List<Tank>(), others = List<Tank>()
+  for number, tank in voyage.tanks {
+    if tank.takes(taken) and not closed.has(number) { open.push(tank) } else { others.push(tank) }
+  }
+
+  var space = Space { least: least_sizes(open, tank => tank.capacity), grades: [] }
+  for grade in 0..voyage.grades.size {
+    starting_elsewhere = others.sum(tank => starting_tons(tank, grade))
+    space.grades.push(Room {
+      starting: least_sizes(open.filter(tank => starting_tons(tank, grade) > 0), tank => tank.tons),
+      starting_elsewhere,
+      elsewhere: others.sum(tank => if grade != taken and tank.takes(grade) {
+        tank.capacity
+      } else {
+        starting_tons(tank, grade)
+      }),
+    })
+  }
+
+  space
 }
 
-fn most_held(tank: Tank, grade: Size) -> Tons {
-  if tank.takes(grade) { return tank.capacity }
+fn starting_tons(tank: Tank, grade: Size) -> Tons {
   if tank.fuel?.grade == grade { tank.tons } else { 0 }
 }
 
-// For each number of tons, the least total size of any of these tanks that hold that much. Only
-// those that take the grade `taken` count toward the size.
-fn least_sizes(tanks: [Tank], taken: Size, holds: fn(Tank) -> Tons) -> List<Int> {
+// For each number of tons, the least total size of any of these tanks that hold that much.
+fn least_sizes(tanks: [Tank], holds: fn(Tank) -> Tons) -> List<Int> {
   total = tanks.sum(tank => holds(tank))
   var least = List.filled(total + 1, tanks.sum(tank => tank.capacity))
   least[0] = 0
   for tank in tanks {
     held = holds(tank)
-    size = if tank.takes(taken) { tank.capacity } else { 0 }
     for tons in reverse 1..=total {
-      least[tons] = min(least[tons], size + least[max(tons - held, 0)])
+      least[tons] = min(least[tons], tank.capacity + least[max(tons - held, 0)])
     }
   }
 
@@ -132,7 +148,8 @@ fn Space.to_hold(self, tons: Int) -> Int { @least[min(tons, @total())] }
 // The least that a grade takes up at the start of a day, if `bought` tons have been bought.
 // Starting fuel that can't have been burned yet is still in its own tanks, however large they are.
 fn Space.for_grade(self, demand: Demand, day: Int, bought: Int) -> Int {
-  unburned = max(demand.aboard(day, 0), 0)
-  here = max(demand.aboard(day, bought) - @elsewhere[demand.grade], 0)
-  max(@to_hold(here), @starting[demand.grade][unburned])
+  room = @grades[demand.grade]
+  unburned = max(demand.aboard(day, 0) - room.starting_elsewhere, 0)
+  aboard = max(demand.aboard(day, bought) - room.elsewhere, 0)
+  max(@to_hold(aboard), room.starting[unburned])
 }

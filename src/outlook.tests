@@ -6,7 +6,7 @@ fn floor_of(voyage: Voyage) -> Int? {
   nothing_bought = Curve { pieces: [Piece { from: 0, to: 0, cents: 0, slope: 0 }] }
   var floor = 0
   for grade in 0..voyage.grades.size {
-    floor += try nothing_bought.least_sum(Outlook(Problem(voyage), grade).from(0))
+    floor += try nothing_bought.least_sum(Outlook(Problem(voyage), grade, []).from(0))
   }
 
   floor
