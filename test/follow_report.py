@@ -6,11 +6,12 @@ import random
 import re
 import subprocess
 from collections import namedtuple
-from dataclasses import dataclass, replace
+from dataclasses import dataclass, field, replace
 from decimal import Decimal
 
 Offer = namedtuple("Offer", "grade price fee test")
 Leg = namedtuple("Leg", "days tons grade reserve")
+Cleaning = namedtuple("Cleaning", "days cost")
 Port = namedtuple("Port", "name offers legs")  # The legs are those to the next port.
 
 
@@ -21,6 +22,8 @@ class Tank:
     grade: str = "F"
     tested_on: int = 0
     is_starting_fuel: bool = True
+    takes: dict = field(default_factory=dict)  # Each grade's Cleaning, or None
+    empty_from: int = 0  # The day after the last one on which it was burned
 
 
 def plain_voyage(seed, tank_count, port_count):
@@ -69,6 +72,32 @@ AWKWARD_CASES = {
 }
 
 
+# Its first tank is for diesel (G), and some of its heavy fuel tanks (F) can be cleaned for that.
+def piped_voyage(seed, tank_count, port_count):
+    rng = random.Random(seed)
+    tanks = [Tank(300, 250, "G", takes={"G": None})]
+    for number in range(1, tank_count):
+        cleaning = Cleaning(rng.randrange(5), Decimal(rng.randrange(2_000_000)) / 100)
+        choices = [{"F": None}, {"F": None, "G": cleaning}, {"G": cleaning, "F": cleaning}]
+        tanks.append(Tank(rng.randrange(400, 900), 400 * (number < 3), takes=rng.choice(choices)))
+    tanks[-1] = Tank(rng.randrange(150, 300), 0, "G", takes=rng.choice([{}, {"G": None}]))
+    ports = []
+    for number in range(port_count):
+        days = rng.randrange(4, 12)
+        legs = [Leg(days, days * rng.randrange(45, 70), "F", 120)]
+        if rng.random() < 0.6:
+            legs.append(Leg(3, rng.randrange(80, 200 if number < 2 else 500), "G", 40))
+        ports.append(Port(f"P{number}", [random_offer(rng, grade) for grade in "FG"], legs))
+    return tanks, ports + [Port("End", [], [])]
+
+
+CLEANING_CASES = {
+    "a cleaning that starts as soon as its tank is empty",
+    "a tank that's cleaned twice",
+    "a fill that's spared a cleaning by the last fuel",
+}
+
+
 # Sails a random plan that buys each grade only at its lowest price, with no fee, and burns all that
 # it buys. The voyage is then written to fit, so no plan can cost less than that one.
 def voyage_with_known_cost(seed, tank_count, port_count):
@@ -98,10 +127,11 @@ def random_offer(rng, grade):
 
 
 def file_lines(tanks, ports):
-    lines = [
-        f"tank T{number} {tank.size} t holds {tank.tons} t {tank.grade} test {tank.tested_on} days"
-        for number, tank in enumerate(tanks)
-    ]
+    lines = []
+    for number, tank in enumerate(tanks):
+        lines.append(f"tank T{number} {tank.size} t holds {tank.tons} t {tank.grade} test {tank.tested_on} days")
+        for grade, cleaning in tank.takes.items():
+            lines.append(f"takes {grade}" + (" after cleaning %d days cost %s" % cleaning if cleaning else ""))
     for port in ports:
         lines.append(f"port {port.name}")
         lines += ["sells %s at %s fee %s test %d days" % offer for offer in port.offers]
@@ -125,11 +155,15 @@ def money(text):
 # Takes the report's rows one by one as it sails, and notes the awkward cases that it meets.
 class Engineer:
     def __init__(self, report, tanks):
-        purchases, self.verdict, levels, burns, balances = report.split("\n\n")
+        sections = report.split("\n\n")
+        self.listed_cleanings = rows(sections.pop(1)) if sections[1].startswith("CLEANING\n") else None
+        purchases, self.verdict, levels, burns, balances = sections
         self.purchases, self.levels, self.burns, self.balances = map(rows, (purchases, levels, burns, balances))
         assert levels.splitlines()[1].split() == ["Day", "Port"] + [f"T{number}" for number in range(len(tanks))]
         assert self.levels.pop(0) == ["size"] + [str(tank.size) for tank in tanks]
-        self.tanks = [replace(tank) for tank in tanks]
+        if any(tank.takes for tank in tanks):
+            assert self.levels.pop(0) == ["takes"] + ["/".join(tank.takes) or "any" for tank in tanks]
+        self.tanks, self.cleanings = [replace(tank) for tank in tanks], []
         self.day, self.legs_sailed, self.cost, self.bought, self.met = 0, 0, 0, [], set()
 
     def note(self, case, is_met):
@@ -164,9 +198,30 @@ class Engineer:
             tank = self.tanks[number]
             assert tank.tons == 0 and 0 < share <= tank.size
             self.note("a tank that changes grade", not tank.is_starting_fuel and tank.grade != offer.grade)
-            self.tanks[number] = Tank(tank.size, share, offer.grade, self.day + offer.test, False)
+            self.prepare(number, offer.grade)
+            self.tanks[number] = Tank(tank.size, share, offer.grade, self.day + offer.test, False, tank.takes)
         self.bought.append((offer.grade, tons))
         self.note("a delivery into several tanks", len(fills) > 1)
+
+    def prepare(self, number, grade):
+        tank = self.tanks[number]
+        assert not tank.takes or grade in tank.takes
+        cleaning = tank.takes.get(grade)
+        self.note("a fill that's spared a cleaning by the last fuel", cleaning and tank.grade == grade)
+        if cleaning and tank.grade != grade:
+            first_day = self.day - cleaning.days
+            assert first_day >= tank.empty_from
+            self.note("a cleaning that starts as soon as its tank is empty", first_day == tank.empty_from > 0)
+            self.note("a tank that's cleaned twice", any(each[1] == number for each in self.cleanings))
+            self.cleanings.append((first_day, number, self.day, grade, cleaning.cost))
+            self.cost += cleaning.cost
+
+    def expect_cleanings(self):
+        needed = [
+            [str(first_day), str(ready), f"T{number}", grade, f"{cost:,.2f}"]
+            for first_day, number, ready, grade, cost in sorted(self.cleanings)
+        ]
+        assert self.listed_cleanings == (needed or None)
 
     def usable(self, grade, day):
         return sum(tank.tons for tank in self.tanks if tank.grade == grade and tank.tested_on <= day)
@@ -186,7 +241,7 @@ class Engineer:
             today, tank = self.day + ton * leg.days // leg.tons, self.tanks[number]
             assert from_day == today or not is_first
             assert tank.tons > 0 and tank.grade == leg.grade and tank.tested_on <= today
-            tank.tons -= 1
+            tank.tons, tank.empty_from = tank.tons - 1, today + 1
             usable.append(self.usable(leg.grade, today))
             has_waited = tank.is_starting_fuel and tank.tested_on > 0
             self.note("starting fuel that waits for its test, and is then burned", has_waited)
@@ -212,7 +267,7 @@ class Engineer:
 def warnings_for(lines):
     first_lines, burned = {}, set()
     for number, line in enumerate(lines, 1):
-        if mention := re.search(r"(sells|holds \d+ t|burns \d+ t) (\S+)", line):
+        if mention := re.search(r"(sells|takes|holds \d+ t|burns \d+ t) (\S+)", line):
             first_lines.setdefault(mention[2], number)
             if line.startswith("leg"):
                 burned.add(mention[2])
@@ -233,6 +288,7 @@ def follow(tanks, ports, effort):
         for leg in port.legs:
             engineer.sail(leg, ports[number + 1])
     assert not (engineer.purchases or engineer.levels or engineer.burns)
+    engineer.expect_cleanings()
     engineer.expect_balances(tanks, ports)
 
     verdict = engineer.verdict
@@ -253,6 +309,17 @@ met = set()
 for seed, size in enumerate([(6, 4), (7, 6), (7, 9), (8, 12), (10, 25)]):
     met |= follow(*awkward_voyage(seed, *size), effort=1)[2]
 assert met == AWKWARD_CASES, f"no voyage had {AWKWARD_CASES - met}"
+
+# With cleanings too, 8 tanks and 12 ports should usually be settled at the usual effort. Some of
+# these have no room to spare, for which README.md gives a saving of up to about 4%.
+met, savings = set(), []
+for seed, size in enumerate([(8, 12)] * 20 + [(12, 40)]):
+    cost, saving, cases = follow(*piped_voyage(seed, *size), effort=5)
+    assert saving < cost * Decimal("0.04")
+    met |= cases
+    savings.append(saving)
+assert met >= CLEANING_CASES, f"no voyage had {CLEANING_CASES - met}"
+assert savings[:20].count(0) >= 16, savings
 
 # These are too large for the models. No plan is cheaper than `least`, and one costs just that.
 was_beaten = False

@@ -28,6 +28,12 @@ largest() {
 largest 50 73 > long
 expect 0 'Total cost 500,005,000,000,000.00. No plan costs less.' long
 
+# The tank is cleaned once, in no time. A cleaning as long as the longest voyage is too late.
+sed 's/^tank.*/&\ntakes F after cleaning 0 days cost 100000000/' long > cleaned
+expect 0 'Total cost 500,005,100,000,000.00. No plan costs less.' cleaned
+sed 's/cleaning 0 days/cleaning 3650 days/' cleaned > slow
+expect 1 "there aren't enough empty tanks ready for F in time" slow
+
 sed 's/reserve 0 t/reserve 1 t/' long > impossible
 expect 1 'no plan gets through leg 1' impossible
 
