@@ -157,3 +157,37 @@ pub proof fn no_tank_spills_or_goes_below_empty(
     no_tank_spills_or_goes_below_empty(voyage, plan, sea_days, tank, day - 1)
   }
 }
+
+// The harm that `takes` is there to prevent: whatever is in a tank, on any day, is either what it
+// started with or a grade that it takes.
+pub proof fn no_tank_holds_a_grade_that_it_does_not_take(
+  voyage: Voyage,
+  plan: Plan,
+  sea_days: [SeaDay],
+  tank: Int,
+  day: Int,
+) {
+  require is_safe(voyage, plan, sea_days), 0 <= tank < voyage.tanks.size, 0 <= day <= sea_days.size
+  claim last_fuel(voyage, plan, tank, day) == voyage.tanks[tank].fuel
+    or (last_fuel(voyage, plan, tank, day) is some(fuel) and is_taken(voyage, tank, fuel.grade))
+
+  if day > 0 {
+    no_tank_holds_a_grade_that_it_does_not_take(voyage, plan, sea_days, tank, day - 1)
+  }
+}
+
+// While a tank is being cleaned, it's dry from morning to night, the engine doesn't draw on it, and
+// no other cleaning of it comes to an end.
+pub proof fn no_tank_is_used_while_it_is_cleaned(
+  voyage: Voyage,
+  plan: Plan,
+  sea_days: [SeaDay],
+  tank: Int,
+  day: Int,
+  ready: Int,
+) {
+  require is_safe(voyage, plan, sea_days), 0 <= tank < voyage.tanks.size, 0 <= ready < sea_days.size
+  require cleaning_due(voyage, plan, tank, ready) is some(due) and ready - due.days <= day < ready
+  claim day >= 0 and level(voyage, plan, tank, day) == 0 and level(voyage, plan, tank, day + 1) == 0
+  claim order_for(plan, tank, day).burn == 0 and cleaning_due(voyage, plan, tank, day) is none
+}
