@@ -57,14 +57,15 @@ List the reserve and the tanks, and then the ports and legs in order, from a por
 |-|-|
 | `reserve TONS t` | The usable fuel to keep on every leg. |
 | `tank NAME TONS t [holds TONS t GRADE [test DAYS days]]` | A tank's size, what it starts with, and the days until that fuel's test is back. |
+| `takes GRADE [after cleaning DAYS days cost COST]` | A grade that the tank above may be filled with, and the cleaning that it needs first. |
 | `port NAME` | A call. |
 | `sells GRADE at PRICE fee FEE test DAYS days` | An offer at the port above: a price for each ton, a fee for each delivery, and the days that the lab takes. A port may have any number. |
 | `leg DAYS days burns TONS t GRADE [reserve TONS t]` | A passage, with its whole consumption and its own reserve, if it has one. |
 
 Where the grade changes at sea, write two legs in a row. Write days at a berth or at anchor as a leg
 too. Tons and days are whole numbers, and money has up to two decimal places. The tanks may add up to
-100,000 t, a leg may burn as much, a voyage may take 3,650 days, and a price or a fee may be
-100,000,000.
+100,000 t, a leg may burn as much, a voyage may take 3,650 days, and a price, a fee or a
+cleaning's cost may be 100,000,000.
 
 A `#` starts a comment, which runs to the end of the line, in just two places:
 
@@ -82,13 +83,62 @@ so each one gets a line, with the spelling and the line of its first mention, an
 A leg of 0 t counts as burning its grade. With a plan, these lines come straight after the total cost
 and any saving. With exit 1 or 3, they follow the message on standard error.
 
+## The grades that a tank takes, and cleaning
+
+A tank with `takes` lines is filled only with those grades. It may start with another, which is burned
+as usual. A tank with none takes any grade, with no cleaning. Only blank lines, comments and other
+`takes` lines may come between a `takes` and its tank, and a tank can't be given a grade twice.
+
+- With `after cleaning`, the tank is cleaned before each fill of that grade, unless the last fuel that
+  it held was that same grade. `holds 0 t MGO` says that it last held MGO. With no `holds`, it counts
+  as having held some other grade.
+- The cleaning takes the DAYS days just before the delivery, at sea or in port, and the tank is empty
+  throughout. None starts before day 0, and several tanks may be cleaned at once.
+- Each cleaning costs its COST, each time. That's part of the total cost, so "No plan costs less" and
+  the saving allow for it. DAYS and COST may be 0.
+- The tank that must be empty soonest, for a cleaning or a fill, is burned first.
+
+In examples/piraeus-rotterdam.txt, the diesel tank is still full at Sines, where MGO is 200 a ton
+cheaper than at Brest. But tank 2 can be cleaned for it:
+
+    tank 2 400 t holds 300 t VLSFO
+      takes VLSFO
+      takes MGO after cleaning 3 days cost 12000
+
+So the plan burns tank 2 dry by the start of day 3, and pays 12,000 to save 40,000:
+
+```text
+PURCHASES
+Day  Port       Grade  Tons   Price       Fee        Cost  Test back  Tanks
+  5  Algeciras  VLSFO   400  560.00  3,500.00  227,500.00  day 7      1P: 400
+  6  Sines      MGO     200  700.00  2,000.00  142,000.00  day 8      2: 200
+
+CLEANING
+From  Ready  Tank  For       Cost
+   3      6  2     MGO  12,000.00
+
+Total cost 381,500.00. No plan costs less.
+
+TANK LEVELS (tons; * is waiting for its test)
+Day  Port               1P          2          Diesel   1S
+                size    500         400        200      400
+                takes   VLSFO       VLSFO/MGO  MGO      VLSFO
+...
+```
+
+CLEANING is only printed if the plan has any, in order of first day and then of the tanks. The `takes`
+row is only printed if the file has a `takes`, and shows `any` for a tank with none. In such a file, a
+leg that lacks room is explained by "no tank takes MGO" if that's so, and otherwise by "there aren't
+enough empty tanks ready for MGO in time".
+
 ## How cheap the plan is
 
 The search stops once it has ruled out every cheaper plan, and then prints "No plan costs less". With
 up to about 8 tanks and 12 ports, that usually takes under a second if the ship has room to spare.
 Otherwise it stops after about five seconds, or N with `--effort N`, and prints its best plan with the
 most that another could save. In trials of up to 100 ports, that was usually under 1% with room to
-spare, and up to about 4% without.
+spare, and up to about 4% without. With cleanings, about nine in ten trials of 8 tanks and 12 ports got
+"No plan costs less". It's harder where several tanks have to be cleaned.
 
 It may find no plan, though there is one, with several hundred ports, or with about 40 if the tanks are
 barely enough. The effort is counted in steps, so the same file and effort always give the same plan.
@@ -109,6 +159,8 @@ rules (src/plan.stet):
 
 - Fuel is bought only where it's sold, and goes only into an empty tank that has room for it. So
   different deliveries never share a tank.
+- A tank is only filled with a grade that it takes. If the fill needs a cleaning, the tank is empty for
+  all of that cleaning's days, which start no sooner than day 0.
 - No fuel is burned before its test is due back, or on a leg that requires another grade.
 - Each day burns exactly its share of the leg, and no tank gives more than it has.
 - Tested fuel of the leg's grade is at or above the reserve at the end of every day, when it's lowest.
@@ -120,8 +172,10 @@ The program also stops if the search says that no plan costs as little as the on
 - **Levels and balance.** Each tank's level is what it started with, plus what went in, minus what was
   burned. For each grade, starting fuel plus purchases minus consumption equals final fuel, to the ton.
 - **The bill.** The purchases are all of the plan's fills and no others, each listed once, on its day.
-  A delivery costs its tons at the offer's price, plus one fee, and the total is their sum. The tons
-  listed for a grade are the balance's "Bought".
+  A delivery costs its tons at the offer's price, plus one fee. The tons listed for a grade are the
+  balance's "Bought". The total is the sum of the deliveries and the cleanings.
+- **The cleanings.** Each one that a fill needs is listed and billed once, with its tank, grade, days
+  and cost, and no other is.
 - **Each leg.** Its daily shares add up to its consumption. Their running total is that of a steady
   rate, rounded up to a whole ton. "Least usable" is the lowest of its days, and is at or above its
   reserve. Its lines in the burn order add up to the leg, and to what the plan burns from each tank.
@@ -140,19 +194,21 @@ they're printed. They don't rule out the program stopping with no report.
   plan, and which leg fails and why. These are compared with two models that share no code with the
   search. One (src/model.tests) tries every way to fill and burn, on up to 4 tanks of up to 5 t. The
   other (src/linear_model.tests) solves the rules as a linear program, on up to 7 tanks of up to
-  9,000 t, 6 ports, three grades and prices in cents. Beyond that size, the verdict and the saving are
-  tested only on 60-port voyages that are made so that their least cost is known.
+  9,000 t, 6 ports, three grades and prices in cents. Both cover `takes` and cleanings, on up to 5
+  ports. Beyond that size, the verdict and the saving are tested only on 60-port voyages that are made
+  so that their least cost is known, and those have no `takes`.
 - **Telling comments from names, and pointing out the grades that no leg burns.** Both are tested on
   drawn files.
-- **Reading the file's numbers and names, printing the tables, and the days and order of the lines in
-  the burn order.** A script (test/follow_report.py) follows printed reports of up to 12 tanks or 60
-  ports a ton at a time, and checks every column. They include starting fuel that waits for its test,
-  a change of grade at sea, two deliveries of one grade at a port, and a port that sells nothing.
+- **Reading the file's numbers and names, printing the tables, the order of the cleanings, and the
+  days and order of the lines in the burn order.** A script (test/follow_report.py) follows printed
+  reports of up to 12 tanks or 60 ports a ton at a time, and checks every column. They include starting
+  fuel that waits for its test, a change of grade at sea, two deliveries of one grade at a port, a port
+  that sells nothing, and a tank that's cleaned twice.
 
 ## How it works
 
-A *layout* (src/layout.stet) sets tanks aside for offers. Given one, the cheapest quantities are a
-flow problem (src/quantities.stet), and the tank that's needed soonest is burned first
-(src/schedule.stet). src/planner.stet looks for the best layout by branch and bound
-(src/exact_search.stet, with its bound in src/outlook.stet), taking turns with simulated annealing
-(src/annealing.stet).
+A *layout* (src/layout.stet) sets tanks aside for offers, which settles the cleanings too. Given one,
+the cheapest quantities are a flow problem (src/quantities.stet), and the tank that's needed soonest is
+burned first (src/schedule.stet). src/planner.stet looks for the best layout by branch and bound
+(src/exact_search.stet, with its bound in src/outlook.stet and src/outlooks.stet), taking turns with
+simulated annealing (src/annealing.stet).
