@@ -1,7 +1,8 @@
 # Notes
 
 ## Open questions about the spec
-None.
+1. **What should `--round` do with a delivery that can't be rounded up safely?** The ticket rounds every delivery and keeps its tanks. But the extra tons may not fit, or may keep a tank from being empty for its next fill or cleaning, which breaks rule 1 or 10. The rules win: that delivery stays as it was planned, the others are rounded, and a line on standard error says so, even if no tons were added at all.
+2. **What is "Another could save at most" measured from, after rounding?** The ticket keeps that line's wording, and doesn't give its figure. It's measured from the rounded total that's printed above it, so it includes what rounding added. The figure from before rounding would break rule 7.
 
 ## Rules that must always hold
 1. Different deliveries never share a tank: fuel goes only into an empty one, and never more than it holds.
@@ -10,11 +11,14 @@ None.
 4. Usable fuel never falls below the reserve on any leg.
 5. Starting fuel plus purchases minus consumption equals final fuel, to the ton.
 6. The bill is right: fuel is bought only where it's sold, at its price, with one fee for each delivery, and the total includes the cleanings.
-7. I'm never told that a plan is the cheapest, or that there's no plan, unless that's so. No plan saves more than I'm told that one could. That goes for tanks with `takes` lines and cleanings too.
+7. I'm never told that a plan is the cheapest, or that there's no plan, unless that's so. No plan saves more than I'm told that one could. That goes for tanks with `takes` lines, cleanings and rounded plans too.
 8. No test, reserve or part of a name is dropped from a line, unless it's in a comment as README.md defines it.
 9. Every grade that no leg burns is pointed out with the answer, whether or not there's a plan, and no other grade is.
 10. No tank is given a grade that it doesn't take, or is filled without a cleaning that it needs, done in full while it's empty.
 11. Every cleaning that the plan needs is listed and billed once, and no other is.
+12. Rounding never makes a delivery smaller, and always adds less than N tons to it. It changes no port, offer, filled tank or cleaning.
+13. What I'm told that rounding added is exactly the total, less the total without `--round`.
+14. Without `--round`, nothing is rounded and no answer mentions rounding.
 
 ## Other rules
 - A better grade can't stand in for the one that a leg requires. A leg burns its own grade, and only that grade counts toward its reserve.
@@ -33,3 +37,5 @@ None.
 - A port's name may be several words. One that has `reserve`, `tank`, `sells` or `leg` before a number is refused, as two lines that were run together.
 - With no safe plan, the leg that's named is the first that can't be finished, or a later one if the effort ran out before that was settled. A lack of empty tanks is only blamed on a leg that the ship can reach. Otherwise the message says how early the trouble may start.
 - If the fuel aboard runs short before any more could be bought and tested, that's the reason given, even if no tank takes the grade.
+- Deliveries are rounded in the order of the purchases. So if either of two could be rounded, but not both, the earlier one is. A delivery is rounded all the way or not at all.
+- Rounding that adds only free fuel still adds tons, so the report says "Rounding added 0.00".
