@@ -57,7 +57,8 @@ fn add_fills(edit plan: Plan, voyage: Voyage, layout: Layout) {
   }
 }
 
-fn add_burns(edit plan: Plan, voyage: Voyage, sea_days: [SeaDay]) {
+// Works out the burns for the plan's fills, in place of any that it had for other tons.
+pub fn add_burns(edit plan: Plan, voyage: Voyage, sea_days: [SeaDay]) {
   var stocks = List<Stock>()
   for number, tank in voyage.tanks {
     empty_by = next_needed(voyage, plan, number, tank.fuel?.grade, 0)
