@@ -1,6 +1,7 @@
 import ./plan { Order, Plan }
 import ./planner { plan_voyage }
-import ./samples { voyage_of }
+import ./samples { Kind, voyage_of }
+import ./voyage { SeaDay }
 
 // The tanks and tons of each delivery of the cheapest plan, once it's rounded.
 fn rounded_fills(lines: Str, step: Step) -> List<List<(Size, Int)>> {
@@ -72,4 +73,103 @@ test "if either of two deliveries can be rounded, but not both, the earlier one 
     port Z; sells G at 1 fee 0 test 0 days; leg 1 day burns 40 t G; port End
     """
   expect rounded_fills(lines, 10).map(fills => fills.sum(fill => fill.1)) == [20, 15, 40]
+}
+
+// One fill, or a tank's starting fuel. It may be burned from the day `from`, and has to be gone by
+// the start of the day `until`, if its tank is wanted again.
+data Load { offer: Size?, tank: Size, grade: Size, tons: Int, from: Int, until: Int? = none }
+
+fn loads_of(logbook: Logbook) -> List<Load> {
+  var loads = List<Load>()
+  for tank, details in logbook.voyage.tanks {
+    if details.starting_fuel() is some(fuel) {
+      loads.push(Load {
+        offer: none,
+        tank,
+        grade: fuel.grade,
+        tons: details.tons,
+        from: fuel.tested_on,
+      })
+    }
+
+    for day, orders in logbook.plan.days {
+      fill = orders[tank].fill else continue
+      if edit loads.last_where(load => load.tank == tank) is some(before) {
+        before.until = day - (logbook.cleaning(tank, day)?.days else 0)
+      }
+
+      offer = logbook.voyage.offers[fill.offer]
+      loads.push(Load {
+        offer: fill.offer,
+        tank,
+        grade: offer.grade,
+        tons: fill.tons,
+        from: day + offer.test_days,
+      })
+    }
+  }
+
+  loads
+}
+
+// Some burn order empties every tank in time unless some run of days has to burn more of a grade
+// than its legs do. This tries every run, and so needs no burn order.
+fn can_be_emptied(loads: [Load], sea_days: [SeaDay]) -> Bool {
+  for first in loads {
+    for last in loads {
+      until = last.until else continue
+      due = loads.filter(
+        load => load.grade == first.grade
+          and load.from >= first.from
+          and load.until is some(day)
+          and day <= until
+      )
+      burned = sea_days[min(first.from, until)..until].filter(day => day.grade == first.grade)
+      if due.sum(load => load.tons) > burned.sum(day => day.tons) { return false }
+    }
+  }
+
+  true
+}
+
+type Outcome = rounded | already_round | too_full | too_late
+
+// A slow model of rounding, which adds the tons one at a time to whichever tank has the most room.
+fn round_loads(edit loads: List<Load>, logbook: Logbook, offer: Size, step: Step) -> Outcome {
+  var more = copy loads
+  tanks = logbook.voyage.tanks
+  while more.filter(load => load.offer == offer).sum(load => load.tons) % step != 0 {
+    edit roomiest = more.max_by(
+      load => (load.offer == offer, tanks[load.tank].capacity - load.tons)
+    ) else panic("the delivery has a load")
+    if roomiest.tons == tanks[roomiest.tank].capacity { return :too_full }
+    roomiest.tons += 1
+  }
+
+  if more == loads { return :already_round }
+  if not can_be_emptied(more, logbook.sea_days) { return :too_late }
+  loads = more
+  :rounded
+}
+
+test "a delivery is only left unrounded if no burn order could make it safe" {
+  set_time_limit(120s)
+  kind = each(Kind.all)
+  var outcomes = List<Outcome>()
+  for seed in 0..600 {
+    planned = plan_voyage(kind.varied_voyage(seed), 1_000_000) catch _ { continue }
+    logbook = planned.logbook
+    for step in [2, 3, 10, 50, 1000] {
+      var loads = loads_of(logbook)
+      for offer in 0..logbook.voyage.offers.size {
+        if loads.any(load => load.offer == offer) {
+          outcomes.push(round_loads(edit loads, logbook, offer, step))
+        }
+      }
+
+      expect loads_of(round_deliveries(logbook, step)) == loads
+    }
+  }
+
+  expect Outcome.all.all(outcome => outcomes.count(each => each == outcome) >= 30)
 }
