@@ -1,9 +1,10 @@
-// refuel [--effort N] FILE
+// refuel [--effort N] [--round N] FILE
 import cli
 import io
 import system
 import ./planner { plan_voyage }
 import ./report { explain, grade_warnings, report }
+import ./rounding { Step }
 import ./voyage { Voyage }
 import ./voyage_file { Mistake }
 
@@ -16,9 +17,10 @@ type Effort = Int where 1 <= it <= 100_000
 data Options {
   file: cli.FileOrDash,  // the voyage, or - for standard input
   effort: Effort = 5,    // search for up to about N seconds
+  round: Step = 1,       // round each delivery up to a multiple of N tons, where that's safe
 }
 
-Options is cli.Cli { file as "FILE", effort as "--effort N" }
+Options is cli.Cli { file as "FILE", effort as "--effort N", round as "--round N" }
 
 fn read_voyage(file: cli.FileOrDash) -> Voyage {
   bytes = io.reader_or_stdin(file.path()).read_all()
@@ -50,6 +52,6 @@ fn main() -> u8 {
     return exit_code
   }
 
-  Console.print(report(planned).trim_end())
+  Console.print(report(planned.rounded(options.round)).trim_end())
   0
 }

@@ -519,6 +519,9 @@ test "a cleaning that pays is listed and billed, and its tank is burned first" w
     """
   with_tool(() => {
     expect run_command("-", input: input) == CommandResult { stdout }
+
+    // Its deliveries are round already, so rounding adds no tons.
+    expect run_command("- --round 100", input: input) == CommandResult { stdout }
   })
 }
 
@@ -690,5 +693,244 @@ test "a tank can't be given the same grade twice" with scenarios {
   stderr = "refuel: line 5: tank '1' already takes 'mgo'\n"
   with_tool(() => {
     expect run_command("-", input: input) == CommandResult { exit_code: 2, stderr }
+  })
+}
+
+test "each delivery is rounded up, and the whole report follows" with scenarios {
+  input = """
+    reserve 150 t
+    tank 1P  600 t holds 480 t VLSFO
+    tank 1S  600 t holds 250 t VLSFO
+    tank 2   400 t
+    tank Aft 250 t holds 60 t MGO
+    port Singapore
+      sells VLSFO at 585 fee 4000 test 4 days
+      sells MGO   at 760 fee 2500 test 2 days
+    leg 5 days burns 260 t VLSFO
+    port Colombo
+      sells VLSFO at 540 fee 5000 test 5 days
+    leg 9 days burns 470 t VLSFO
+    port Jeddah
+      sells VLSFO at 660    fee 3000 test 3 days
+      sells MGO   at 905.50 fee 2000 test 2 days
+    leg 10 days burns 520 t VLSFO
+    port Algeciras
+      sells VLSFO at 560 fee 3500 test 3 days
+      sells MGO   at 790 fee 1500 test 2 days
+    leg 4 days burns 210 t VLSFO
+    leg 2 days burns  95 t MGO reserve 40 t  # The Channel and the North Sea
+    port Rotterdam
+    """
+  stdout = """
+    PURCHASES
+    Day  Port       Grade  Tons   Price       Fee        Cost  Test back  Tanks
+      5  Colombo    VLSFO   900  540.00  5,000.00  491,000.00  day 10     1S: 600, 2: 300
+     24  Algeciras  MGO     100  790.00  1,500.00   80,500.00  day 26     2: 100
+
+    Total cost 571,500.00. Rounding added 30,550.00 to the cheapest plan.
+
+    TANK LEVELS (tons; * is waiting for its test)
+    Day  Port               1P         1S          2           Aft
+                    size    600        600         400         250
+      0  Singapore  arrive  480 VLSFO  250 VLSFO   -           60 MGO
+      5  Colombo    arrive  470 VLSFO  -           -           60 MGO
+                    leave   470 VLSFO  600 VLSFO*  300 VLSFO*  60 MGO
+     14  Jeddah     arrive  208 VLSFO  600 VLSFO   92 VLSFO    60 MGO
+     24  Algeciras  arrive  -          380 VLSFO   -           60 MGO
+                    leave   -          380 VLSFO   100 MGO*    60 MGO
+     30  Rotterdam  arrive  -          170 VLSFO   65 MGO      -
+
+    BURN ORDER
+    Leg  Toward     Grade  Reserve  Least usable  Day  Tank  Tons
+      1  Colombo    VLSFO      150           470    0  1S     250
+                                                    4  1P      10
+      2  Jeddah     VLSFO      150           208    5  1P     262
+                                                   10  2      208
+      3  Algeciras  VLSFO      150           380   14  2       92
+                                                   15  1P     208
+                                                   19  1S     220
+      4  Rotterdam  VLSFO      150           170   24  1S     210
+      5  Rotterdam  MGO         40            65   28  Aft     60
+                                                   29  2       35
+
+    BALANCE (tons)
+    Grade  Start  Bought  Burned  Final
+    VLSFO    730     900    1460    170
+    MGO       60     100      95     65
+
+    """
+  with_tool(() => {
+    expect run_command("- --round 50", input: input) == CommandResult { stdout }
+  })
+}
+
+test "rounding leaves a round delivery and a cleaning as they are" with scenarios {
+  input = """
+    reserve 50 t
+    tank 1 600 t holds 250 t VLSFO
+      takes VLSFO
+    tank 2 400 t holds 100 t VLSFO
+      takes VLSFO
+      takes MGO after cleaning 2 days cost 9000
+    tank 3 500 t
+      takes VLSFO
+    port Malta
+      sells VLSFO at 571 fee 3000 test 2 days
+    leg 6 days burns 300 t VLSFO
+    leg 1 day burns 50 t VLSFO
+    port Sines
+      sells MGO at 702.35 fee 2000 test 1 day
+    leg 3 days burns 150 t VLSFO
+    leg 3 days burns 114 t MGO reserve 20 t
+    port Hamburg
+    """
+  stdout = """
+    PURCHASES
+    Day  Port   Grade  Tons   Price       Fee        Cost  Test back  Tanks
+      0  Malta  VLSFO   200  571.00  3,000.00  117,200.00  day 2      3: 200
+      7  Sines  MGO     150  702.35  2,000.00  107,352.50  day 8      2: 150
+
+    CLEANING
+    From  Ready  Tank  For      Cost
+       5      7  2     MGO  9,000.00
+
+    Total cost 233,552.50. Rounding added 11,237.60 to the cheapest plan.
+
+    TANK LEVELS (tons; * is waiting for its test)
+    Day  Port             1          2          3
+                  size    600        400        500
+                  takes   VLSFO      VLSFO/MGO  VLSFO
+      0  Malta    arrive  250 VLSFO  100 VLSFO  -
+                  leave   250 VLSFO  100 VLSFO  200 VLSFO*
+      7  Sines    arrive  -          -          200 VLSFO
+                  leave   -          150 MGO*   200 VLSFO
+     13  Hamburg  arrive  -          36 MGO     50 VLSFO
+
+    BURN ORDER
+    Leg  Toward   Grade  Reserve  Least usable  Day  Tank  Tons
+      1  Sines    VLSFO       50           250    0  2      100
+                                                  2  1      200
+      2  Sines    VLSFO       50           200    6  1       50
+      3  Hamburg  VLSFO       50            50    7  3      150
+      4  Hamburg  MGO         20            36   10  2      114
+
+    BALANCE (tons)
+    Grade  Start  Bought  Burned  Final
+    VLSFO    350     200     500     50
+    MGO        0     150     114     36
+
+    """
+  with_tool(() => {
+    expect run_command("- --round 25", input: input) == CommandResult { stdout }
+  })
+}
+
+test "the extra tons go into the tank with room, which may change the burn order" with scenarios {
+  input = """
+    reserve 100 t
+    tank 1 300 t holds 300 t VLSFO
+    tank 2 400 t
+    tank 3 700 t
+    port Santos
+      sells VLSFO at 548.50 fee 4000 test 3 days
+      sells MG0 at 810 fee 2000 test 2 days
+    leg 4 days burns 180 t VLSFO
+    leg 20 days burns 921 t VLSFO
+    port Durban
+    """
+  stdout = """
+    PURCHASES
+    Day  Port    Grade  Tons   Price       Fee        Cost  Test back  Tanks
+      0  Santos  VLSFO  1000  548.50  4,000.00  552,500.00  day 3      2: 300, 3: 700
+
+    Total cost 552,500.00. Rounding added 54,301.50 to the cheapest plan.
+    No leg burns MG0 (line 7), so none is bought or used. Check its spelling.
+
+    TANK LEVELS (tons; * is waiting for its test)
+    Day  Port            1          2           3
+                 size    300        400         700
+      0  Santos  arrive  300 VLSFO  -           -
+                 leave   300 VLSFO  300 VLSFO*  700 VLSFO*
+     24  Durban  arrive  -          -           199 VLSFO
+
+    BURN ORDER
+    Leg  Toward  Grade  Reserve  Least usable  Day  Tank  Tons
+      1  Durban  VLSFO      100           165    0  1      180
+      2  Durban  VLSFO      100           199    4  1      120
+                                                 6  2      300
+                                                13  3      501
+
+    BALANCE (tons)
+    Grade  Start  Bought  Burned  Final
+    VLSFO    300    1000    1101    199
+    MG0        0       0       0      0
+
+    """
+  with_tool(() => {
+    expect run_command("- --round 100", input: input) == CommandResult { stdout }
+  })
+}
+
+test "with nothing to buy, there's nothing to round" with scenarios {
+  input = """
+    reserve 100 t
+    tank 1 500 t holds 433 t VLSFO
+    port Busan
+      sells VLSFO at 600 fee 3000 test 3 days
+    leg 3 days burns 157 t VLSFO
+    port Kobe
+    """
+  stdout = """
+    PURCHASES
+    None are needed.
+
+    Total cost 0.00. No plan costs less.
+
+    TANK LEVELS (tons; * is waiting for its test)
+    Day  Port           1
+                size    500
+      0  Busan  arrive  433 VLSFO
+      3  Kobe   arrive  276 VLSFO
+
+    BURN ORDER
+    Leg  Toward  Grade  Reserve  Least usable  Day  Tank  Tons
+      1  Kobe    VLSFO      100           276    0  1      157
+
+    BALANCE (tons)
+    Grade  Start  Bought  Burned  Final
+    VLSFO    433       0     157    276
+
+    """
+  with_tool(() => {
+    expect run_command("- --round 50", input: input) == CommandResult { stdout }
+  })
+}
+
+test "with no plan, --round changes nothing" with scenarios {
+  with_tool(() => {
+    expect run_command("- --round 7", input: two_calls.replace("100 t", "49 t"))
+      == refusal("2 (toward Cruz)", "there aren't enough empty tanks to load the HFO in time")
+  })
+}
+
+test "rounding that adds only free fuel still says so" with scenarios {
+  with_tool(() => {
+    expect run_command("- --round 50", input: two_calls.replace("at 100.25", "at 0")).stdout
+      .contains("\nTotal cost 45,100.00. Rounding added 0.00 to the cheapest plan.\n\n")
+  })
+}
+
+test "--round takes a whole number from 1 to 1000, as --help says" with scenarios {
+  (value, mistake) = each(
+    ("0", "must be 1 to 1000"),
+    ("1001", "must be 1 to 1000"),
+    ("-5", "must be 1 to 1000"),
+    ("2.5", "has to be an integer"),
+    ("ten", "has to be an integer"),
+  )
+  with_tool(() => {
+    expect run_command("voyage.txt --round {value}")
+      == CommandResult { exit_code: 2, stderr: "refuel: --round {mistake} (see --help)\n" }
+    expect run_command("--help").stdout.contains("--round N   round each delivery up")
   })
 }

@@ -6,11 +6,17 @@ import ./exact_search { ExactSearch }
 import ./logbook { Logbook, sail }
 import ./obstacle { Obstacle, find_obstacle }
 import ./problem { Problem, Solution }
+import ./rounding { Step, round_deliveries }
 import ./schedule { plan_for }
 import ./voyage { Money, Voyage }
 
-// No plan costs less than `floor`. That's this plan's own cost if the search finished.
-pub type Planned { pub readonly logbook: Logbook, pub readonly floor: Money }
+// No plan costs less than `floor`. If the search finished, that's this plan's own cost before
+// rounding. `rounding_cost` is none unless rounding added some tons, which may have been free.
+pub type Planned {
+  pub readonly logbook: Logbook,
+  pub readonly floor: Money,
+  pub readonly rounding_cost: Money? = none,
+}
   claim @floor.units <= total_cents(@logbook)
 
 // The most that another plan could save.
@@ -18,6 +24,14 @@ pub fn Planned.possible_saving(self) -> Money {
   claim result.units == total_cents(@logbook) - @floor.units and result >= 0
 
   total_cost(@logbook) - @floor
+}
+
+pub fn Planned.rounded(take self, step: Step) -> Planned {
+  require @rounding_cost is none
+
+  logbook = round_deliveries(@logbook, step)
+  if logbook.plan == @logbook.plan { return self }
+  Planned { logbook, floor: @floor, rounding_cost: total_cost(logbook) - total_cost(@logbook) }
 }
 
 pub type NoPlan = impossible(Obstacle) | gave_up

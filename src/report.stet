@@ -14,7 +14,7 @@ pub fn report(planned: Planned) -> Text {
   logbook = planned.logbook
   [
     purchases(logbook) + cleaning_section(logbook),
-    verdict(total_cost(logbook), planned.possible_saving())
+    verdict(total_cost(logbook), planned.possible_saving(), planned.rounding_cost)
       + grade_warnings(logbook.voyage).map(warning => "{warning}\n").join(""),
     tank_levels(logbook),
     burn_order(logbook),
@@ -95,10 +95,16 @@ fn cleaning_section(logbook: Logbook) -> Text {
   "\nCLEANING\n" + unicode.format_table(rows, [:right, :right, :left, :left, :right])
 }
 
-fn verdict(cost: Money, saving: Money) -> Text {
+// The saving is measured from `cost`, so it includes what rounding added.
+fn verdict(cost: Money, saving: Money, rounding_cost: Money? = none) -> Text {
+  if rounding_cost is some(added) and added == saving {
+    return "Total cost {money(cost)}. Rounding added {money(added)} to the cheapest plan.\n"
+  }
+
   if saving == 0 { return "Total cost {money(cost)}. No plan costs less.\n" }
   "Total cost {money(cost)}. This is the best plan found before the search stopped.\n"
     + "Another could save at most {money(saving)}. A higher --effort searches longer.\n"
+    + if rounding_cost is some(added) { "Rounding added {money(added)}.\n" } else { "" }
 }
 
 fn tank_levels(logbook: Logbook) -> Text {

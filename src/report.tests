@@ -11,6 +11,17 @@ test "the verdict gives the saving to the cent, and only a saving of 0 makes a p
     """
 }
 
+test "a rounded plan is only said to come from the cheapest if rounding is all that it could save" {
+  expect verdict(1234.50, 30, 30)
+    == "Total cost 1,234.50. Rounding added 30.00 to the cheapest plan.\n"
+  expect verdict(1234.50, 30.01, 30) == """
+    Total cost 1,234.50. This is the best plan found before the search stopped.
+    Another could save at most 30.01. A higher --effort searches longer.
+    Rounding added 30.00.
+
+    """
+}
+
 test "an obstacle that isn't settled blames no grade, and says where else to look" {
   voyage = voyage_of(
     "reserve 5 t; tank A 9 t; port X; leg 1 day burns 1 t F; leg 1 day burns 0 t G; port Y"
@@ -27,9 +38,25 @@ fn cents_after(printed: Str, words: Str) -> Int {
   Money.read(amount.replace(",", ""))?.units else panic("'{amount}' isn't money")
 }
 
+// Checks the verdict on a rounded plan. Returns whether it gave both a saving and a rounding.
+fn expect_true_of_rounding(plain: Str, rounded: Str, least_cents: Int) -> Bool {
+  if rounded == plain { return false }
+  total = cents_after(rounded, "Total cost ")
+  added = Money.units(total - cents_after(plain, "Total cost "))
+  expect not rounded.contains("No plan costs less")
+  if plain.contains("No plan costs less") {
+    expect rounded.contains(". Rounding added {money(added)} to the cheapest plan.\n")
+    return false
+  }
+
+  expect rounded.contains(" searches longer.\nRounding added {money(added)}.\n")
+  expect total - least_cents <= cents_after(rounded, "Another could save at most ")
+  true
+}
+
 test "the printed saving is never less than the linear model's plan would save" {
   set_time_limit(120s)
-  var beaten = 0, exactly = 0
+  var beaten = 0, exactly = 0, rounded = 0
   kind = each(Kind.all)
   for seed in 600..1200 {
     voyage = kind.varied_voyage(seed)
@@ -41,6 +68,7 @@ test "the printed saving is never less than the linear model's plan would save" 
       }
 
       printed = report(planned)
+      rounded += Int(expect_true_of_rounding(printed, report(planned.rounded(10)), least))
       saved = cents_after(printed, "Total cost ") - least
       if printed.contains("No plan costs less") {
         expect saved == 0
@@ -56,6 +84,7 @@ test "the printed saving is never less than the linear model's plan would save" 
 
   // The search often stopped on a dearer plan, and often a cent less would have been untrue.
   expect beaten >= 20 and exactly >= 10
+  expect rounded >= 20
 }
 
 test "a tank with no takes line takes the grade too, so it's the room that's lacking" {
