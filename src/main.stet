@@ -3,7 +3,7 @@ import cli
 import io
 import system
 import ./planner { plan_voyage }
-import ./report { explain, grade_warnings, report }
+import ./report { explain, grade_warnings, report, rounding_warnings }
 import ./rounding { Step }
 import ./voyage { Voyage }
 import ./voyage_file { Mistake }
@@ -52,6 +52,8 @@ fn main() -> u8 {
     return exit_code
   }
 
-  Console.print(report(planned.rounded(options.round)).trim_end())
+  rounded = planned.rounded(options.round)
+  Console.print(report(rounded).trim_end())
+  for warning in rounding_warnings(rounded.logbook, options.round) { _ = complain(0, warning) }
   0
 }

@@ -934,3 +934,66 @@ test "--round takes a whole number from 1 to 1000, as --help says" with scenario
     expect run_command("--help").stdout.contains("--round N   round each delivery up")
   })
 }
+
+test "a delivery that can't be rounded safely is left alone, and pointed out" with scenarios {
+  input = """
+    reserve 0 t
+    tank A 200 t
+    port Alma
+      sells HFO at 900 fee 50 test 0 days
+    leg 2 days burns 114 t HFO
+    port Brava
+      sells HFO at 100 fee 50 test 0 days
+    leg 2 days burns 130 t HFO
+    port Cruz
+    """
+  stdout = """
+    PURCHASES
+    Day  Port   Grade  Tons   Price    Fee        Cost  Test back  Tanks
+      0  Alma   HFO     114  900.00  50.00  102,650.00  day 0      A: 114
+      2  Brava  HFO     150  100.00  50.00   15,050.00  day 2      A: 150
+
+    Total cost 117,700.00. Rounding added 2,000.00 to the cheapest plan.
+
+    TANK LEVELS (tons; * is waiting for its test)
+    Day  Port           A
+                size    200
+      0  Alma   arrive  -
+                leave   114 HFO
+      2  Brava  arrive  -
+                leave   150 HFO
+      4  Cruz   arrive  20 HFO
+
+    BURN ORDER
+    Leg  Toward  Grade  Reserve  Least usable  Day  Tank  Tons
+      1  Brava   HFO          0             0    0  A      114
+      2  Cruz    HFO          0            20    2  A      130
+
+    BALANCE (tons)
+    Grade  Start  Bought  Burned  Final
+    HFO        0     264     244     20
+
+    """
+  harm = "would overfill a tank or keep one from being empty in time."
+  with_tool(() => {
+    expect run_command("- --round 50", input: input) == CommandResult {
+      stdout,
+      stderr: "refuel: The 114 t of HFO at Alma (day 0) isn't rounded, since 150 t {harm}\n",
+    }
+
+    // Neither fits, so no tons are added, and the report is the one without the option.
+    expect run_command("- --round 201", input: input) == CommandResult {
+      stdout: run_command("-", input: input).stdout,
+      stderr: "refuel: The 114 t of HFO at Alma (day 0) isn't rounded, since 201 t {harm}\n"
+        + "refuel: The 130 t of HFO at Brava (day 2) isn't rounded, since 201 t {harm}\n",
+    }
+  })
+}
+
+test "a delivery that's pointed out can't send commands to the terminal" with scenarios {
+  input = two_calls.replace(each("HFO", "Alma"), "H\u{1b}[2J")
+  with_tool(() => {
+    stderr = run_command("- --round 1000", input: input).stderr
+    expect stderr.contains("isn't rounded") and not stderr.contains("\u{1b}")
+  })
+}

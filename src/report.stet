@@ -8,6 +8,7 @@ import ./logbook { Contents, Logbook }
 import ./obstacle { Obstacle }
 import ./passages { passages }
 import ./planner { Planned }
+import ./rounding { Step }
 import ./voyage { Money, Tank, Voyage }
 
 pub fn report(planned: Planned) -> Text {
@@ -48,6 +49,24 @@ pub fn grade_warnings(voyage: Voyage) -> List<Text> {
     name = printf.replace_control_chars(grade.name)
     warnings.push(
       "No leg burns {name} (line {grade.line}), so none is bought or used. Check its spelling."
+    )
+  }
+
+  warnings
+}
+
+// A line for each delivery that rounding left alone, so that nobody rounds it up by hand.
+pub fn rounding_warnings(logbook: Logbook, step: Step) -> List<Text> {
+  voyage = logbook.voyage
+  var warnings = List<Text>()
+  for delivery in deliveries(logbook) {
+    tons = delivery.tons()
+    if tons % step == 0 { continue }
+    offer = delivery.offer
+    warnings.push(
+      "The {tons} t of {voyage.grades[offer.grade].name} at {port_name(voyage, offer.day)} "
+        + "(day {offer.day}) isn't rounded, since {tons.round_up(step)} t would overfill a tank "
+        + "or keep one from being empty in time."
     )
   }
 
