@@ -139,9 +139,11 @@ def file_lines(tanks, ports):
     return lines
 
 
-def plan(lines, effort):
-    command = [os.environ["PROGRAM"], "-", "--effort", str(effort)]
-    return subprocess.run(command, input="\n".join(lines), stdout=subprocess.PIPE, text=True, check=True).stdout
+def plan(lines, effort, *options):
+    command = [os.environ["PROGRAM"], "-", "--effort", str(effort), *options]
+    answer = subprocess.run(command, input="\n".join(lines), capture_output=True, text=True)
+    assert answer.returncode == 0, answer.stderr
+    return answer
 
 
 def rows(section):
@@ -163,7 +165,7 @@ class Engineer:
         assert self.levels.pop(0) == ["size"] + [str(tank.size) for tank in tanks]
         if any(tank.takes for tank in tanks):
             assert self.levels.pop(0) == ["takes"] + ["/".join(tank.takes) or "any" for tank in tanks]
-        self.tanks, self.cleanings = [replace(tank) for tank in tanks], []
+        self.tanks, self.cleanings, self.deliveries = [replace(tank) for tank in tanks], [], []
         self.day, self.legs_sailed, self.cost, self.bought, self.met = 0, 0, 0, [], set()
 
     def note(self, case, is_met):
@@ -201,6 +203,7 @@ class Engineer:
             self.prepare(number, offer.grade)
             self.tanks[number] = Tank(tank.size, share, offer.grade, self.day + offer.test, False, tank.takes)
         self.bought.append((offer.grade, tons))
+        self.deliveries.append((tons, (self.day, offer, [number for number, _ in fills])))
         self.note("a delivery into several tanks", len(fills) > 1)
 
     def prepare(self, number, grade):
@@ -278,11 +281,8 @@ def warnings_for(lines):
     ]
 
 
-# Returns the cost, the most that another plan is said to save, and the awkward cases that were met.
-def follow(tanks, ports, effort):
-    print(f"{len(tanks)} tanks and {len(ports) - 1} ports")
-    lines = file_lines(tanks, ports)
-    engineer = Engineer(plan(lines, effort), tanks)
+def sail_report(report, tanks, ports):
+    engineer = Engineer(report, tanks)
     for number, port in enumerate(ports):
         engineer.call_at(port)
         for leg in port.legs:
@@ -290,15 +290,64 @@ def follow(tanks, ports, effort):
     assert not (engineer.purchases or engineer.levels or engineer.burns)
     engineer.expect_cleanings()
     engineer.expect_balances(tanks, ports)
+    assert money(re.match(r"Total cost (\S+)\. ", engineer.verdict)[1]) == engineer.cost
+    return engineer
+
+
+# Returns the cost, the most that another plan is said to save, and the awkward cases that were met.
+def follow(tanks, ports, effort):
+    print(f"{len(tanks)} tanks and {len(ports) - 1} ports")
+    lines = file_lines(tanks, ports)
+    engineer = sail_report(plan(lines, effort).stdout, tanks, ports)
 
     verdict = engineer.verdict
-    assert money(re.match(r"Total cost (\S+)\. ", verdict)[1]) == engineer.cost
     figure = re.search(r"save at most (\S+)\. ", verdict)
     assert money(figure[1]) > 0 if figure else verdict.splitlines()[0].endswith("No plan costs less."), verdict
     warnings = verdict.splitlines()[2 if figure else 1 :]
     assert warnings == warnings_for(lines), verdict
     engineer.note("a grade that no leg burns, after a saving", figure and warnings)
     return engineer.cost, money(figure[1]) if figure else 0, engineer.met
+
+
+# Follows the reports with and without --round, and compares them. Returns the cases that were met.
+def follow_rounded(tanks, ports, step):
+    print(f"{len(tanks)} tanks and {len(ports) - 1} ports, in {step}s")
+    lines = file_lines(tanks, ports)
+    plain, rounded = plan(lines, 1), plan(lines, 1, "--round", str(step))
+    before, after = (sail_report(answer.stdout, tanks, ports) for answer in (plain, rounded))
+    assert [where for _, where in before.deliveries] == [where for _, where in after.deliveries]
+    assert before.cleanings == after.cleanings
+
+    # Each delivery is either rounded up, or left as it was and pointed out.
+    left_alone = []
+    for (planned, (day, offer, _)), (tons, _) in zip(before.deliveries, after.deliveries):
+        assert planned <= tons < planned + step
+        if tons % step:
+            assert tons == planned
+            left_alone.append((str(tons), offer.grade, str(day)))
+    assert re.findall(r"The (\d+) t of (\S+) at .* \(day (\d+)\) isn't rounded", rounded.stderr) == left_alone
+    assert plain.stderr == ""
+
+    if before.deliveries == after.deliveries:
+        assert rounded.stdout == plain.stdout
+        return {"no tons added"}
+
+    added, figure = after.cost - before.cost, re.search(r"save at most (\S+)\. ", before.verdict)
+    expected = [f"Total cost {after.cost:,.2f}. Rounding added {added:,.2f} to the cheapest plan."]
+    if figure:
+        expected = [
+            f"Total cost {after.cost:,.2f}. This is the best plan found before the search stopped.",
+            f"Another could save at most {money(figure[1]) + added:,.2f}. A higher --effort searches longer.",
+            f"Rounding added {added:,.2f}.",
+        ]
+    assert after.verdict.splitlines() == expected + warnings_for(lines), after.verdict
+    cases = {
+        "the cheapest plan": not figure,
+        "a saving, and a grade that no leg burns": figure and warnings_for(lines),
+        "a delivery left alone": left_alone,
+        "a cleaning": after.cleanings,
+    }
+    return {case for case, is_met in cases.items() if is_met}
 
 
 for seed, size in enumerate([(5, 8), (6, 12), (8, 15), (12, 20), (10, 50)]):
@@ -329,3 +378,9 @@ for seed in range(8):
     assert cost - saving <= least <= cost, (cost, saving, least)
     was_beaten |= least < cost
 assert was_beaten, "the search found every cheapest plan, so it takes harder voyages to test the saving"
+
+met = set()
+for seed, (size, step) in enumerate([((6, 4), 1), ((7, 6), 1000), ((8, 12), 50), ((10, 25), 25), ((12, 40), 10)]):
+    for voyage in (awkward_voyage, piped_voyage):
+        met |= follow_rounded(*voyage(seed, *size), step)
+assert len(met) == 5, f"rounding only met {met}"

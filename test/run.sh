@@ -28,6 +28,11 @@ largest() {
 largest 50 73 > long
 expect 0 'Total cost 500,005,000,000,000.00. No plan costs less.' long
 
+# The tank is filled again at every call, so only the last delivery can be rounded.
+sed 's/burns 100000/burns 99001/' long > uneven
+expect 0 'Rounding added 99,900,000,000.00 to the cheapest plan.' uneven --round 1000
+[ "$(grep -c "isn't rounded" out)" = 49 ]
+
 # The tank is cleaned once, in no time. A cleaning as long as the longest voyage is too late.
 sed 's/^tank.*/&\ntakes F after cleaning 0 days cost 100000000/' long > cleaned
 expect 0 'Total cost 500,005,100,000,000.00. No plan costs less.' cleaned
