@@ -58,6 +58,11 @@ pub fn deliveries(logbook: Logbook) -> List<Delivery> {
   // Nothing is listed that the plan doesn't buy.
   claim every delivery in result { is_delivered(logbook, delivery) }
 
+  // A delivery's tons are all that the plan takes from its offer.
+  claim every delivery in result {
+    tons_in(delivery) == tons_from(logbook.plan, delivery.number)
+  }
+
   // No offer is listed twice, so no fee is charged twice.
   claim every at in 1..result.size { result[at - 1].number < result[at].number }
 
@@ -89,7 +94,9 @@ pub fn deliveries(logbook: Logbook) -> List<Delivery> {
     invariant bought.sum(delivery => cents_for(delivery))
       == range_list(0, number).sum(each => cents_due(logbook.voyage, logbook.plan, each))
     invariant every delivery in bought {
-      delivery.number < number and is_delivered(logbook, delivery)
+      delivery.number < number
+        and is_delivered(logbook, delivery)
+        and tons_in(delivery) == tons_from(logbook.plan, delivery.number)
     }
 
     invariant every day, orders in logbook.plan.days {

@@ -129,6 +129,14 @@ pub spec fn tons_of_offer(order: Order, offer: Int) -> Int {
   if order.fill is some(fill) and fill.offer == offer { fill.tons } else { 0 }
 }
 
+// Whether two plans differ only in their burns.
+pub spec fn has_same_fills(a: Plan, b: Plan) -> Bool {
+  a.days.size == b.days.size and every day, orders in a.days {
+    orders.size == b.days[day].size
+      and every tank, order in orders { order.fill == b.days[day][tank].fill }
+  }
+}
+
 // Each ton costs its offer's price, and an offer's fee is due once if anything is taken from it.
 pub spec fn cents_due(voyage: Voyage, plan: Plan, number: Int) -> Int {
   offer = voyage.offers.get(number) else return 0

@@ -6,7 +6,9 @@ import ./exact_search { ExactSearch }
 import ./logbook { Logbook, sail }
 import ./obstacle { Obstacle, find_obstacle }
 import ./problem { Problem, Solution }
-import ./rounding { Step, round_deliveries }
+import ./rounding {
+  Step, cents_added, is_rounding_of, only_the_extra_tons_are_billed, round_deliveries,
+}
 import ./schedule { plan_for }
 import ./voyage { Money, Voyage }
 
@@ -28,8 +30,15 @@ pub fn Planned.possible_saving(self) -> Money {
 
 pub fn Planned.rounded(take self, step: Step) -> Planned {
   require @rounding_cost is none
+  claim is_rounding_of(@logbook, result.logbook, step) and result.floor == @floor
+
+  // What rounding is said to add is the difference in the totals, which is the extra tons' price.
+  spec said = result.rounding_cost?.units else 0
+  claim said == total_cents(result.logbook) - total_cents(@logbook)
+  claim said == cents_added(@logbook.voyage, @logbook.plan, result.logbook.plan)
 
   logbook = round_deliveries(@logbook, step)
+  proof only_the_extra_tons_are_billed(@logbook, logbook, step)
   if logbook.plan == @logbook.plan { return self }
   Planned { logbook, floor: @floor, rounding_cost: total_cost(logbook) - total_cost(@logbook) }
 }

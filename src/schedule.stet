@@ -1,7 +1,7 @@
 // Turns a layout into orders: how much goes into each tank, and which tank to burn on each day.
 import ./demand { Demand }
 import ./layout { Layout }
-import ./plan { Fill, Order, Plan }
+import ./plan { Fill, Order, Plan, has_same_fills }
 import ./quantities { buy }
 import ./voyage { Fuel, SeaDay, Tons, Voyage }
 
@@ -59,6 +59,8 @@ fn add_fills(edit plan: Plan, voyage: Voyage, layout: Layout) {
 
 // Works out the burns for the plan's fills, in place of any that it had for other tons.
 pub fn add_burns(edit plan: Plan, voyage: Voyage, sea_days: [SeaDay]) {
+  claim has_same_fills(plan, old plan)
+
   var stocks = List<Stock>()
   for number, tank in voyage.tanks {
     empty_by = next_needed(voyage, plan, number, tank.fuel?.grade, 0)
