@@ -52,7 +52,6 @@ pub fn round_deliveries(logbook: Logbook, step: Step) -> Logbook {
   listed = deliveries(logbook)
   for at, delivery in listed {
     invariant rounded.voyage == logbook.voyage and only_tops_up(logbook.plan, rounded.plan)
-    invariant every offer: Int { is_rounded_or_kept(logbook.plan, rounded.plan, offer, step) }
     invariant every offer: Int {
       if at == 0 or offer > listed[at - 1].number {
         tons_added(logbook.plan, rounded.plan, offer) == 0

@@ -18,8 +18,6 @@ pub proof fn only_the_extra_tons_are_billed(before: Logbook, after: Logbook, ste
   prove every tank: Int, day: Int {
     cleaning_due(after.voyage, after.plan, tank, day)
       == cleaning_due(before.voyage, before.plan, tank, day)
-  } by {
-    same_last_fuel(before.voyage, before.plan, after.plan, tank, day)
   }
 
   prove cents_for_cleaning(after, after.sea_days.size)
@@ -44,10 +42,6 @@ proof fn no_new_offer(before: Plan, after: Plan, offer: Int) {
   require only_tops_up(before, after)
   claim tons_from(before, offer) >= 0
   claim if tons_from(before, offer) == 0 { tons_from(after, offer) == 0 }
-
-  prove if tons_from(before, offer) == 0 {
-    every tank: Int, day: Int { tons_of_offer(order_for(before, tank, day), offer) == 0 }
-  }
 
   prove if tons_from(before, offer) == 0 {
     every day, orders in after.days {
