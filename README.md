@@ -80,8 +80,8 @@ so each one gets a line, with the spelling and the line of its first mention, an
 
     No leg burns VLSF0 (line 15), so none is bought or used. Check its spelling.
 
-A leg of 0 t counts as burning its grade. With a plan, these lines come straight after the total cost
-and any saving. With exit 1 or 3, they follow the message on standard error.
+A leg of 0 t counts as burning its grade. With a plan, these lines come straight after the total cost,
+any saving and what rounding added. With exit 1 or 3, they follow the message on standard error.
 
 ## The grades that a tank takes, and cleaning
 
@@ -131,6 +131,37 @@ row is only printed if the file has a `takes`, and shows `any` for a tank with n
 leg that lacks room is explained by "no tank takes MGO" if that's so, and otherwise by "there aren't
 enough empty tanks ready for MGO in time".
 
+## Ordering in round figures
+
+With `--round N`, where N is a whole number of tons from 1 to 1000, the plan is chosen as usual, and
+then each delivery is rounded up to a multiple of N. The ports, the offers, the tanks that are filled
+and the cleanings don't change. The extra tons cost the offer's price, with no further fee, and go
+into whichever of the delivery's tanks has the most room, or the first in the file if there's a tie.
+The whole report shows the rounded plan:
+
+    ./refuel examples/singapore-rotterdam.txt --round 50
+
+```text
+PURCHASES
+Day  Port       Grade  Tons   Price       Fee        Cost  Test back  Tanks
+  5  Colombo    VLSFO   900  540.00  5,000.00  491,000.00  day 10     1S: 600, 2: 300
+ 24  Algeciras  MGO     100  790.00  1,500.00   80,500.00  day 26     2: 100
+
+Total cost 571,500.00. Rounding added 30,550.00 to the cheapest plan.
+...
+```
+
+If the search stopped early, `Rounding added 30,550.00.` follows its two lines. The most that another
+plan could save is then measured from the rounded total, so it includes that amount. If rounding adds
+no tons, the report is the same as without the option.
+
+**A delivery isn't rounded if that would be unsafe:** if the extra tons don't fit in its tanks, or
+would keep any tank from being empty for a later fill or cleaning. It stays as it was planned, the
+others are still rounded, earliest first, and the exit code is 0. Each one gets a line on standard
+error. Don't round it up by hand, but try a smaller N:
+
+    refuel: The 114 t of HFO at Alma (day 0) isn't rounded, since 150 t would overfill a tank or keep one from being empty in time.
+
 ## How cheap the plan is
 
 The search stops once it has ruled out every cheaper plan, and then prints "No plan costs less". With
@@ -153,7 +184,7 @@ A higher effort is a different search, and now and then ends on a slightly deare
 
 ## What's proved, checked and tested
 
-**Checked on every run.** Before a plan is printed it's sailed day by day, and the program stops if it
+**Checked on every run.** Before a plan is printed, rounded or not, it's sailed day by day, and the program stops if it
 breaks a rule. That check (src/logbook.stet) is **proved** to accept exactly the plans that keep these
 rules (src/plan.stet):
 
@@ -181,6 +212,10 @@ The program also stops if the search says that no plan costs as little as the on
   reserve. Its lines in the burn order add up to the leg, and to what the plan burns from each tank.
 - **The saving** is the bill less the search's lower bound, and is never negative. That the bound is
   right is only tested.
+- **Rounding** changes no port, offer, filled tank or cleaning. Each delivery either stays as it was,
+  or goes up by less than N tons to a multiple of N. What it's said to add is the total less the total
+  before rounding, and is the extra tons at their offers' prices. That a delivery is rounded whenever
+  it can be is only tested.
 
 Of any file that's accepted, it's proved that the voyage starts and ends in port, that ports fall
 between legs, and that each offer is on the day of a call.
@@ -197,6 +232,9 @@ they're printed. They don't rule out the program stopping with no report.
   9,000 t, 6 ports, three grades and prices in cents. Both cover `takes` and cleanings, on up to 5
   ports. Beyond that size, the verdict and the saving are tested only on 60-port voyages that are made
   so that their least cost is known, and those have no `takes`.
+- **Which deliveries are rounded, and which tank gets the extra tons.** These are compared with a model
+  (src/rounding.tests) that allows for any burn order, on up to 7 tanks and 5 ports. The script below
+  checks the wording, and that each delivery that's left alone is pointed out, on up to 40 ports.
 - **Telling comments from names, and pointing out the grades that no leg burns.** Both are tested on
   drawn files.
 - **Reading the file's numbers and names, printing the tables, the order of the cleanings, and the
@@ -211,4 +249,5 @@ A *layout* (src/layout.stet) sets tanks aside for offers, which settles the clea
 the cheapest quantities are a flow problem (src/quantities.stet), and the tank that's needed soonest is
 burned first (src/schedule.stet). src/planner.stet looks for the best layout by branch and bound
 (src/exact_search.stet, with its bound in src/outlook.stet and src/outlooks.stet), taking turns with
-simulated annealing (src/annealing.stet).
+simulated annealing (src/annealing.stet). src/rounding.stet then tops up one delivery at a time, and
+keeps each change that the logbook accepts.
