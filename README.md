@@ -184,9 +184,9 @@ A higher effort is a different search, and now and then ends on a slightly deare
 
 ## What's proved, checked and tested
 
-**Checked on every run.** Before a plan is printed, rounded or not, it's sailed day by day, and the program stops if it
-breaks a rule. That check (src/logbook.stet) is **proved** to accept exactly the plans that keep these
-rules (src/plan.stet):
+**Checked on every run.** Before a plan is printed, rounded or not, it's sailed day by day. If it breaks
+a rule, the program stops with no report. That check (src/logbook.stet) is **proved** to accept exactly
+the plans that keep these rules (src/plan.stet):
 
 - Fuel is bought only where it's sold, and goes only into an empty tank that has room for it. So
   different deliveries never share a tank.
@@ -195,8 +195,6 @@ rules (src/plan.stet):
 - No fuel is burned before its test is due back, or on a leg that requires another grade.
 - Each day burns exactly its share of the leg, and no tank gives more than it has.
 - Tested fuel of the leg's grade is at or above the reserve at the end of every day, when it's lowest.
-
-The program also stops if the search says that no plan costs as little as the one that it found.
 
 **Also proved,** of every plan that passes:
 
@@ -207,21 +205,23 @@ The program also stops if the search says that no plan costs as little as the on
   balance's "Bought". The total is the sum of the deliveries and the cleanings.
 - **The cleanings.** Each one that a fill needs is listed and billed once, with its tank, grade, days
   and cost, and no other is.
-- **Each leg.** Its daily shares add up to its consumption. Their running total is that of a steady
-  rate, rounded up to a whole ton. "Least usable" is the lowest of its days, and is at or above its
+- **Each leg.** It burns all of its tons, at a steady rate, with the running total rounded up to a
+  whole ton each day. "Least usable" is the lowest that its tested fuel gets, and is at or above its
   reserve. Its lines in the burn order add up to the leg, and to what the plan burns from each tank.
-- **The saving** is the bill less the search's lower bound, and is never negative. That the bound is
-  right is only tested.
+- **"Another could save at most"** is the total less the search's figure for the least that any plan
+  could cost. That this figure isn't above the total is checked on every run. That no plan costs less
+  than it is only tested.
 - **Rounding** changes no port, offer, filled tank or cleaning. Each delivery either stays as it was,
   or goes up by less than N tons to a multiple of N. What it's said to add is the total less the total
   before rounding, and is the extra tons at their offers' prices. That a delivery is rounded whenever
-  it can be is only tested.
+  that's safe, and that you're told when it isn't, are only tested.
 
 Of any file that's accepted, it's proved that the voyage starts and ends in port, that ports fall
 between legs, and that each offer is on the day of a call.
 
 **Where the proofs stop.** They start from the voyage as it was read, and end at the figures before
-they're printed. They don't rule out the program stopping with no report.
+they're printed. So they don't show that every line of your file was read as you meant it. Nor do they
+show that a plan is found whenever there is one, or rule out the program stopping with no report.
 
 **Only tested:**
 
