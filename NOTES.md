@@ -1,8 +1,7 @@
 # Notes
 
 ## Open questions about the spec
-1. **What should `--round` do with a delivery that can't be rounded up safely?** The ticket rounds every delivery and keeps its tanks. But the extra tons may not fit, or may keep a tank from being empty for its next fill or cleaning, which breaks rule 1 or 10. The rules win: that delivery stays as it was planned, the others are rounded, and a line on standard error says so, even if no tons were added at all.
-2. **What is "Another could save at most" measured from, after rounding?** The ticket keeps that line's wording, and doesn't give its figure. It's measured from the rounded total that's printed above it, so it includes what rounding added. The figure from before rounding would break rule 7.
+None.
 
 ## Rules that must always hold
 1. Different deliveries never share a tank: fuel goes only into an empty one, and never more than it holds.
