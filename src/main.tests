@@ -997,3 +997,98 @@ test "a delivery that's pointed out can't send commands to the terminal" with sc
     expect stderr.contains("isn't rounded") and not stderr.contains("\u{1b}")
   })
 }
+
+test "heavy fuel isn't let into the diesel tank by commenting out the next one" with scenarios {
+  input = """
+    reserve 0 t
+    tank Diesel 200 t
+      takes MGO
+    # tank 1S 500 t
+      takes HFO
+    tank 1P 500 t
+      takes HFO
+    port A
+    sells HFO at 400 fee 0 test 0 days
+    leg 5 days burns 650 t HFO
+    leg 1 day burns 0 t MGO
+    port B
+    """
+  stderr = "refuel: line 5: this 'takes' has no tank, since its tank is commented out\n"
+  with_tool(() => {
+    expect run_command("-", input: input) == CommandResult { exit_code: 2, stderr }
+  })
+}
+
+test "a commented-out tank may have several #s, and comments under it" with scenarios {
+  input = """
+    reserve 0 t
+    tank Diesel 200 t
+      takes MGO
+
+      ##tank 1S 500 t, out of service
+      # takes VLSFO
+
+      takes HFO
+    tank 1P 500 t
+    port Alma
+      sells HFO at 400 fee 0 test 0 days
+    leg 5 days burns 650 t HFO
+    port Brest
+    """
+  stderr = "refuel: line 8: this 'takes' has no tank, since its tank is commented out\n"
+  with_tool(() => {
+    expect run_command("-", input: input) == CommandResult { exit_code: 2, stderr }
+  })
+}
+
+test "other comments may mention tanks, and a port's name may have a number" with scenarios {
+  input = """
+    reserve 0 t
+    tank Diesel 200 t
+      takes MGO
+    # tank 1S 500 t
+    #   takes HFO
+    tank 1P 500 t
+      # Tank 1P was recoated last year.
+      # tanks on this side are heated.
+      takes HFO
+    port Vopak Tank Terminal 2
+      sells HFO at 400 fee 1000 test 0 days
+      sells MGO at 800 fee 500 test 2 days
+    leg 4 days burns 400 t HFO
+    port Bootleg Bay Pier 3 # may wait 2 days
+    leg 1 day burns 100 t MGO
+    port May Day Quay 1
+    """
+  stdout = """
+    PURCHASES
+    Day  Port                   Grade  Tons   Price       Fee        Cost  Test back  Tanks
+      0  Vopak Tank Terminal 2  HFO     400  400.00  1,000.00  161,000.00  day 0      1P: 400
+      0  Vopak Tank Terminal 2  MGO     100  800.00    500.00   80,500.00  day 2      Diesel: 100
+
+    Total cost 241,500.00. No plan costs less.
+
+    TANK LEVELS (tons; * is waiting for its test)
+    Day  Port                           Diesel    1P
+                                size    200       500
+                                takes   MGO       HFO
+      0  Vopak Tank Terminal 2  arrive  -         -
+                                leave   100 MGO*  400 HFO
+      4  Bootleg Bay Pier 3     arrive  100 MGO   -
+      5  May Day Quay 1         arrive  -         -
+
+    BURN ORDER
+    Leg  Toward              Grade  Reserve  Least usable  Day  Tank    Tons
+      1  Bootleg Bay Pier 3  HFO          0             0    0  1P       400
+      2  May Day Quay 1      MGO          0             0    4  Diesel   100
+
+    BALANCE (tons)
+    Grade  Start  Bought  Burned  Final
+    MGO        0     100     100      0
+    HFO        0     400     400      0
+
+    """
+  with_tool(() => {
+    expect run_command("-", input: input) == CommandResult { stdout }
+  })
+}
