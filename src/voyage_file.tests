@@ -1,3 +1,5 @@
+import random
+
 const every_part = """
   # A comment
   reserve 50 t
@@ -220,4 +222,42 @@ test "each takes line belongs to the tank above it, and names a grade" {
     [],
     [Intake { grade: 2, cleaning: Cleaning { days: 0, cost: 0 } }],
   ]
+}
+
+const tank_markers: List<Text> = ["#", "# ", "  ##", "\t# #\t", "#\u{c}## "]
+const other_comments: List<Text> = ["", "#", "# Tank 1", "#tanks", "# tank#1", "# a tank", "# port"]
+
+// Each `takes` has a grade of its own. The first tank is never commented out, and any other line
+// may be.
+test "a tank only takes what was written for it, whichever lines are commented out" (seed: u64) {
+  var rng = random.new(seed), lines = List<Text>(), written = List<List<Text>>()
+  var first_orphan: Int? = none
+  for tank in 0..rng.between(2, 5) {
+    is_in_service = tank == 0 or rng.chance(0.6)
+    marker = if is_in_service { "" } else { tank_markers[rng.below(tank_markers.size)] }
+    lines.push("{marker}tank T{tank} 5 t{if rng.chance(0.3) { " # tank is coated" } else { "" }}")
+    var grades = List<Text>()
+    for _ in 0..rng.below(3) {
+      if rng.chance(0.5) { lines.push(other_comments[rng.below(other_comments.size)]) }
+      if rng.chance(0.4) {
+        lines.push("#  takes X")
+        continue
+      }
+
+      grades.push("G{lines.size}")
+      lines.push("  takes G{lines.size}")
+      if not is_in_service and first_orphan is none { first_orphan = lines.size }
+    }
+
+    if is_in_service { written.push(grades) }
+  }
+
+  text = lines.join("\n") + "\nport X\nleg 1 day burns 0 t F reserve 0 t\nport Y"
+  if first_orphan is some(line) {
+    expect mistake_in(text) == "{line}: this 'takes' has no tank, since its tank is commented out"
+  } else {
+    voyage = parse(text)
+    expect voyage.tanks.map(tank => tank.intakes.map(each => voyage.grades[each.grade].name))
+      == written
+  }
 }
