@@ -18,6 +18,7 @@ None.
 12. Rounding never makes a delivery smaller, and always adds less than N tons to it. It changes no port, offer, filled tank or cleaning.
 13. What I'm told that rounding added is exactly the total, less the total without `--round`.
 14. Without `--round`, nothing is rounded and no answer mentions rounding.
+15. No `takes` under a commented-out tank goes to another tank.
 
 ## Other rules
 - A better grade can't stand in for the one that a leg requires. A leg burns its own grade, and only that grade counts toward its reserve.

@@ -98,6 +98,13 @@ as usual. A tank with none takes any grade, with no cleaning. Only blank lines, 
   the saving allow for it. DAYS and COST may be 0.
 - The tank that must be empty soonest, for a cleaning or a fill, is burned first.
 
+To take a tank out of service, comment out its `takes` lines too. A comment line whose first word is
+exactly `tank`, after any `#`s and white space, ends the tank above, and a `takes` between it and the
+next real tank is a mistake. That goes for a note such as `# tank was recoated` too, so write `# Tank`
+there. It can't catch a `tank` line that's deleted, or hidden in another way, as in `# Tank 1S 500 t`,
+`# out: tank 1S 500 t` or a comment at the end of another line. Its `takes` lines then go to the tank
+above, which only the report's `takes` row shows.
+
 In examples/piraeus-rotterdam.txt, the diesel tank is still full at Sines, where MGO is 200 a ton
 cheaper than at Brest. But tank 2 can be cleaned for it:
 

@@ -10,14 +10,16 @@ pub data Mistake { line: Int?, message: Text }
 
 type BadLine { message: Text }
 
+// What a `takes` would come under. A commented-out tank lasts until the next real one.
+type Heading = tank | commented_out_tank | other
+
 // The voyage so far. `day` is the day that it has reached, and `line` is the one being read.
-// `is_under_tank` says that a `takes` may come next.
 type Reader {
   voyage: Voyage,
   reserve: Tons? = none,
   day: Days = 0,
   line: Int = 0,
-  is_under_tank: Bool = false,
+  heading: Heading = :other,
 }
   claim @voyage.is_in_order()
   claim @day == @voyage.legs.sum(leg => leg.days)
@@ -35,7 +37,9 @@ pub fn parse(text: Str) -> Voyage {
   var reader = Reader { voyage: Voyage { grades: [], tanks: [], ports: [], offers: [], legs: [] } }
   for index, line in text.replace("\r\n", "\n").replace("\r", "\n").lines() {
     reader.line = index + 1
-    reader.read_line(without_comment(line.words().list())) catch e {
+    words = line.words().list()
+    if is_commented_out_tank(words) { reader.heading = :commented_out_tank }
+    reader.read_line(without_comment(words)) catch e {
       fail Mistake { line: reader.line, message: e.message }
     }
   }
@@ -46,8 +50,15 @@ pub fn parse(text: Str) -> Voyage {
 
 // A # starts a comment at the start of a line, or as a word by itself. Names may have one too.
 fn without_comment(words: [Str]) -> [Str] {
-  if words.first() is some(first) and first.starts_with("#") { return [] }
+  if is_comment_line(words) { return [] }
   if words.find("#") is some(at) { words[..at] } else { words }
+}
+
+fn is_comment_line(words: [Str]) -> Bool { words.first() is some(first) and first.starts_with("#") }
+
+fn is_commented_out_tank(words: [Str]) -> Bool {
+  is_comment_line(words)
+    and words.map(word => word.trim_start_chars("#")).first_where(word => word != "") == "tank"
 }
 
 fn Reader.missing_part(self) -> Str? {
@@ -72,7 +83,11 @@ fn Reader.read_line(edit self, words: [Str]) {
       fail bad("a line starts with reserve, tank, takes, port, sells or leg, and not '{keyword}'")
   }
 
-  @is_under_tank = keyword is "tank" | "takes"
+  if keyword == "tank" {
+    @heading = :tank
+  } else if keyword != "takes" and @heading is :tank {
+    @heading = :other
+  }
 }
 
 fn Reader.read_reserve(edit self, words: [Str]) {
@@ -111,6 +126,10 @@ fn Reader.read_fuel(edit self, grade: Str, test_days: Str) -> Fuel {
 }
 
 fn Reader.read_intake(edit self, words: [Str]) {
+  if @heading is :commented_out_tank {
+    fail bad("this 'takes' has no tank, since its tank is commented out")
+  }
+
   (name, cleaning): (Str, Cleaning?) = match words {
     [name] => (name, none)
     [name, "after", "cleaning", days, "day" | "days", "cost", cost] =>
@@ -118,7 +137,7 @@ fn Reader.read_intake(edit self, words: [Str]) {
     else => fail bad("expected 'takes GRADE [after cleaning DAYS days cost COST]'")
   }
 
-  if not @is_under_tank { fail bad("'takes' belongs straight under its tank") }
+  if @heading is not :tank { fail bad("'takes' belongs straight under its tank") }
   grade = @read_grade(name)
   edit tank = @voyage.tanks.last() else panic("a tank has just been read")
   if tank.intakes.any(intake => intake.grade == grade) {

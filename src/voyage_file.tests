@@ -63,6 +63,8 @@ test mistake_in {
   "takes F"                                  => "1: 'takes' belongs straight under its tank"
   "tank A 5 t;reserve 5 t;takes F"           => "3: 'takes' belongs straight under its tank"
   "tank A 5 t;takes F;port X;takes G"        => "4: 'takes' belongs straight under its tank"
+  "#tank;port X;takes F G"                   => "3: this 'takes' has no tank, since its tank is commented out"
+  "#tank;tank A 5 t;port X;takes F"          => "4: 'takes' belongs straight under its tank"
   "tank A 5 t;takes F G"                     => "2: expected 'takes GRADE [after cleaning DAYS days cost COST]'"
   "tank A 5 t;takes F after cleaning 2 days" => "2: expected 'takes GRADE [after cleaning DAYS days cost COST]'"
   "tank A 5 t;takes F after cleaning 1.5 days cost 9" => "2: '1.5' isn't a whole number of days from 0 to 3650"
