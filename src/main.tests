@@ -1092,3 +1092,59 @@ test "other comments may mention tanks, and a port's name may have a number" wit
     expect run_command("-", input: input) == CommandResult { stdout }
   })
 }
+
+test "a leg isn't lost by running into its port's name with no space" with scenarios {
+  input = """
+    reserve 50 t
+    tank A 900 t
+    port Busan
+    sells F at 500 fee 0 test 0 days
+    leg 2 days burns 100 t F
+    port Kobeleg 9 days burns 450 t F
+    leg 1 day burns 50 t F
+    port Guam
+    """
+  stderr =
+    "refuel: line 6: a port's name can't have '9 days', which looks like part of another line\n"
+  with_tool(() => {
+    expect run_command("-", input: input) == CommandResult { exit_code: 2, stderr }
+  })
+}
+
+test "an offer isn't lost in its port's name for having a capital" with scenarios {
+  input = """
+    # The prices are made up.
+    reserve 150 t
+
+    tank 1P  600 t holds 480 t VLSFO
+    tank 1S  600 t holds 250 t VLSFO
+    tank 2   400 t
+    tank Aft 250 t holds 60 t MGO
+
+    port Singapore
+      sells VLSFO at 585 fee 4000 test 4 days
+      sells MGO   at 760 fee 2500 test 2 days
+    leg 5 days burns 260 t VLSFO
+
+    port Colombo Sells VLSFO at 540 fee 5000 test 5 days
+    leg 9 days burns 470 t VLSFO
+
+    port Jeddah
+      sells VLSFO at 660    fee 3000 test 3 days
+      sells MGO   at 905.50 fee 2000 test 2 days
+    leg 10 days burns 520 t VLSFO
+
+    port Algeciras
+      sells VLSFO at 560 fee 3500 test 3 days
+      sells MGO   at 790 fee 1500 test 2 days
+    leg 4 days burns 210 t VLSFO
+    leg 2 days burns  95 t MGO reserve 40 t  # The Channel and the North Sea
+
+    port Rotterdam
+    """
+  stderr =
+    "refuel: line 14: a port's name can't have '5 days', which looks like part of another line\n"
+  with_tool(() => {
+    expect run_command("-", input: input) == CommandResult { exit_code: 2, stderr }
+  })
+}
