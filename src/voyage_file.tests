@@ -153,6 +153,41 @@ test "no line is lost by running into the one before it" {
   expect parse("{before}{each("", " # a note")}{each("\n", "\r\n", "\r")}{after}") == voyage
 }
 
+// Every form of every line that would be lost in a port's name.
+const whole_lines: List<Text> = [
+  "reserve 9 t",
+  "tank B +9 t",
+  "tank #2 9 t holds 0 t F#6",
+  "tank B 9 t holds 9 t F test 1 day",
+  "sells F at .50 fee 0 test 1 day",
+  "sells F at 5 fee .50 test 10 days",
+  "leg 1 day burns 9 t F",
+  "leg 2 days burns 0 t F reserve 0 t",
+]
+
+test "no port's name hides a whole line, however it's joined on or capitalized" {
+  line = each(whole_lines)
+  written = each(line, line.upper_ascii(), line[..1].upper_ascii() + line[1..], line[1..])
+  name = each("Kobe", "Pier #4") + each("", " ", "\t", " #", "\u{a0}") + written
+  expect parse("reserve 0 t\ntank A 5 t\nport {name}{each("", " # a note")}") fails Mistake {
+    line: 3,
+    ..,
+  }
+}
+
+test "a port's name may have numbers and the words for units, if they aren't a quantity" {
+  name = each(
+    "Vopak Tank Terminal 2",
+    "May Day Quay 1",
+    "T 2",
+    "Pier 3 East T",
+    "Berth 4 Tanjung",
+    "Dock 9 Dayton",
+    "Jetty 5t",
+  )
+  expect read_with("Port Said  # Another", "{name} # 2 days")?.ports.first()?.name == name
+}
+
 test "a word that starts with # after a leg's grade is a mistake, and not a comment" {
   leg = "leg 5 days burns 300 t FO {each("#6 reserve 900 t", "#note")}"
   expect mistake_in("reserve 100 t;tank A 1000 t holds 600 t FO;port Houston;{leg};port Cristobal")
