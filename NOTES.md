@@ -19,6 +19,7 @@ None.
 13. What I'm told that rounding added is exactly the total, less the total without `--round`.
 14. Without `--round`, nothing is rounded and no answer mentions rounding.
 15. No `takes` under a commented-out tank goes to another tank.
+16. No port's name hides a whole `reserve`, `tank`, `sells` or `leg` line.
 
 ## Other rules
 - A better grade can't stand in for the one that a leg requires. A leg burns its own grade, and only that grade counts toward its reserve.
@@ -34,7 +35,6 @@ None.
 - The tank that must be empty soonest, for a cleaning or a fill, is burned first, then the oldest tested fuel, and then the lowest tank.
 - A tank's name and a grade are one word each, and their case is ignored. A grade that no leg burns is never bought, and keeps its row in the balance. A tank that holds 0 t of a grade still names it.
 - White space, between words and around a comment's `#`, is spaces, tabs and form feeds. A no-break space is part of a word.
-- A port's name may be several words. One that has `reserve`, `tank`, `sells` or `leg` before a number is refused, as two lines that were run together.
 - With no safe plan, the leg that's named is the first that can't be finished, or a later one if the effort ran out before that was settled. A lack of empty tanks is only blamed on a leg that the ship can reach. Otherwise the message says how early the trouble may start.
 - If the fuel aboard runs short before any more could be bought and tested, that's the reason given, even if no tank takes the grade.
 - Deliveries are rounded in the order of the purchases. So if either of two could be rounded, but not both, the earlier one is. A delivery is rounded all the way or not at all.

@@ -75,6 +75,14 @@ A `#` starts a comment, which runs to the end of the line, in just two places:
 Anywhere else it's an ordinary character. So `FO#6` is a grade, `tank #1 600 t` names a tank, and
 `port Pier #4` keeps its whole name. `leg 5 days burns 300 t FO #note` is a mistake.
 
+A port's name may be several words, so a line that's run into it could be lost. A name is a mistake if
+it has `reserve`, `tank`, `sells` or `leg` anywhere before a word with a digit, or if a word with a
+digit is directly followed by the word `t`, `day` or `days`, in any case. So
+`port Kobeleg 9 days burns 450 t F` is refused, and `port Vopak Tank Terminal 2` is good. That catches
+any whole `reserve`, `tank`, `sells` or `leg` line. It can't catch one that's also cut short or
+mistyped, as in `port Kobeleg 9days burns 450t F`, or one that's run into a comment, as in
+`port Kobe # busy leg 9 days burns 450 t F`.
+
 A grade's case is ignored. The file may name a grade that no leg burns, but that may be a misspelling,
 so each one gets a line, with the spelling and the line of its first mention, and in that order:
 

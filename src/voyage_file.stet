@@ -151,14 +151,31 @@ fn Reader.read_port(edit self, words: [Str]) {
   if words.is_empty() { fail bad("expected 'port NAME'") }
   if line_inside(words) is some(keyword) { fail bad("'{keyword}' has to start a line of its own") }
   if @is_in_port() { fail bad("two ports need a leg between them") }
+  if quantity_inside(words) is some(quantity) {
+    fail bad("a port's name can't have '{quantity}', which looks like part of another line")
+  }
+
   @voyage.ports.push(Port { name: words.join(" "), day: @day })
 }
 
 // A port's name may be any words, so it could swallow another line. Those all have a number.
 fn line_inside(name: [Str]) -> Str? {
-  last_number = try name.find_last_where(word => word.bytes.any(byte => byte.is_digit()))
+  last_number = try name.find_last_where(has_digit)
   name[..last_number].first_where(word => word is "reserve" | "tank" | "sells" | "leg")
 }
+
+// A swallowed line's keyword may be joined on or misspelled, but it still has its tons or its days.
+fn quantity_inside(name: [Str]) -> Text? {
+  for at in 1..name.size {
+    if has_digit(name[at - 1]) and name[at].lower_ascii() is "t" | "day" | "days" {
+      return "{name[at - 1]} {name[at]}"
+    }
+  }
+
+  none
+}
+
+fn has_digit(word: Str) -> Bool { word.bytes.any(byte => byte.is_digit()) }
 
 fn Reader.read_offer(edit self, words: [Str]) {
   [grade, "at", price, "fee", fee, "test", days, "day" | "days"] =
