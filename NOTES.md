@@ -32,7 +32,7 @@ None.
 - A leg's consumption is spread evenly over its days, with the running total rounded up to a whole ton.
 - A tank is empty only at 0 t. Fuel is never pumped between tanks or off the ship, and every test is taken to pass.
 - One delivery may fill several tanks, for one fee. Nothing is bought at the last port.
-- The tank that must be empty soonest, for a cleaning or a fill, is burned first, then the oldest tested fuel, and then the lowest tank.
+- The usual order compares the tanks as they are at the start of the day, after any delivery. A leg's first day has no "yesterday's last tank", so it follows the usual order throughout.
 - A tank's name and a grade are one word each, and their case is ignored. A grade that no leg burns is never bought, and keeps its row in the balance. A tank that holds 0 t of a grade still names it.
 - White space, between words and around a comment's `#`, is spaces, tabs and form feeds. A no-break space is part of a word.
 - With no safe plan, the leg that's named is the first that can't be finished, or a later one if the effort ran out before that was settled. A lack of empty tanks is only blamed on a leg that the ship can reach. Otherwise the message says how early the trouble may start.

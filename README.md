@@ -48,6 +48,11 @@ MGO       60      75      95     40
 "Least usable" is the leg's lowest level of tested fuel of its grade. A port has a "leave" row only
 if fuel is bought there.
 
+Tanks are burned in the *usual order*: first the one that must be empty soonest, for a cleaning or a
+fill, then the one whose test was back first, then the one with the fewest tons, and then the first in
+the file. That settles each day's tons. Within a leg, BURN ORDER begins each day on yesterday's last
+tank, if that's burned, and lists the day's other tanks in the usual order.
+
 ## The voyage file
 
 List the reserve and the tanks, and then the ports and legs in order, from a port to a port. Name

@@ -1,6 +1,7 @@
 // Sums up each leg of a logbook: which tanks it burns, and how near it comes to the reserve.
 import ./logbook { Logbook }
 import ./plan { order_for, usable_after }
+import ./schedule { Stock, next_needed }
 import ./voyage { Leg, is_leg_at }
 
 // The engine changes to `tank` on `day`, and burns `tons` from it.
@@ -92,8 +93,8 @@ fn passage_of(logbook: Logbook, leg: Leg, first_day: Size) -> Passage {
   Passage { leg, first_day, draws, least_usable }
 }
 
-// Any order is safe within a day. This one stays on yesterday's tank, and ends on one that has
-// fuel.
+// Any order is safe within a day. This one stays on yesterday's last tank, and then follows the
+// usual order.
 fn add_draws(edit draws: List<Draw>, logbook: Logbook, day: Size) {
   require day < logbook.sea_days.size
   claim draws.sum(draw => draw.tons)
@@ -103,7 +104,6 @@ fn add_draws(edit draws: List<Draw>, logbook: Logbook, day: Size) {
   }
 
   orders = logbook.plan.days[day]
-  evening = logbook.mornings[day + 1]
   current = draws.last()?.tank
   tanks = List.filled_by(orders.size, tank => tank).filter(tank => orders[tank].burn > 0)
   prove tanks.sum(tank => orders[tank].burn) == orders.sum(order => order.burn)
@@ -111,7 +111,7 @@ fn add_draws(edit draws: List<Draw>, logbook: Logbook, day: Size) {
     tanks.count_of(tank) == if orders[tank].burn > 0 { 1 } else { 0 }
   }
 
-  in_turn = tanks.sorted_by(tank => (current != tank, evening[tank].tons))
+  in_turn = tanks.sorted_by(tank => (current != tank, stock_on(logbook, tank, day).turn()))
   prove in_turn.sum(tank => orders[tank].burn) == orders.sum(order => order.burn)
   prove every tank in 0..orders.size {
     in_turn.count_of(tank) == if orders[tank].burn > 0 { 1 } else { 0 }
@@ -130,5 +130,16 @@ fn add_draws(edit draws: List<Draw>, logbook: Logbook, day: Size) {
     } else {
       draws.push(Draw { day, tank, tons: orders[tank].burn })
     }
+  }
+}
+
+// A tank as the day's burning begins.
+fn stock_on(logbook: Logbook, tank: Size, day: Size) -> Stock {
+  evening = logbook.mornings[day + 1][tank]
+  Stock {
+    tank,
+    tons: evening.tons + logbook.plan.days[day][tank].burn,
+    fuel: evening.fuel,
+    empty_by: next_needed(logbook.voyage, logbook.plan, tank, evening.fuel?.grade, day + 1),
   }
 }

@@ -9,7 +9,14 @@ import ./voyage { Fuel, SeaDay, Tons, Voyage }
 const no_deadline = Int.max_value()
 
 // The fuel in a tank, and the day when that tank is next cleaned or filled.
-type Stock { tank: Size, tons: Tons, fuel: Fuel?, empty_by: Int }
+pub data Stock { tank: Size, tons: Tons, fuel: Fuel?, empty_by: Int }
+
+// The usual order, in which the least goes first. Burning the tank that's needed soonest empties
+// every tank in time, if any order does. After that the older fuel goes first, and then the lower
+// tank, so that the engine stays on one until it's dry.
+pub fn Stock.turn(self) -> (Int, Int, Int, Int) {
+  (@empty_by, @fuel?.tested_on else 0, @tons, @tank)
+}
 
 // The layout has to be one that keeps the reserve.
 pub fn plan_for(voyage: Voyage, layout: Layout) -> Plan {
@@ -86,7 +93,7 @@ pub fn add_burns(edit plan: Plan, voyage: Voyage, sea_days: [SeaDay]) {
 }
 
 // The day when a tank that holds `grade` has to be empty, for its next fill from `from_day` on.
-fn next_needed(voyage: Voyage, plan: Plan, tank: Size, grade: Size?, from_day: Size) -> Int {
+pub fn next_needed(voyage: Voyage, plan: Plan, tank: Size, grade: Size?, from_day: Size) -> Int {
   for orders in plan.days[from_day..] {
     if orders[tank].fill is some(fill) {
       return voyage.tanks[tank].needed_on(voyage.offers[fill.offer], grade)
@@ -96,12 +103,9 @@ fn next_needed(voyage: Voyage, plan: Plan, tank: Size, grade: Size?, from_day: S
   no_deadline
 }
 
-// Burning the tank that's needed soonest empties every tank in time, if any order does. After that
-// the older fuel goes first, and then the lower tank, so that the engine stays on one until it's
-// dry.
 fn burn_order(stocks: [Stock], day: Int, grade: Size) -> List<Size> {
   stocks
     .filter(stock => stock.fuel is some(fuel) and fuel.grade == grade and fuel.tested_on <= day)
-    .sorted_by(stock => (stock.empty_by, stock.fuel?.tested_on else day, stock.tons))
+    .sorted_by(stock => stock.turn())
     .map(stock => stock.tank)
 }
