@@ -4,7 +4,9 @@ import ./cleanings { cleanings }
 import ./linear_model
 import ./model { least_cents }
 import ./obstacle { Obstacle }
-import ./samples { Kind, medium_voyage, small_voyage, varied_voyage, voyage_of, with_cleanings }
+import ./samples {
+  Kind, medium_voyage, small_voyage, steady_lines, varied_voyage, voyage_of, with_cleanings,
+}
 
 const plenty = 1_000_000_000
 
@@ -118,4 +120,21 @@ fn voyage_with_tanks_in_use(seed: u64, more: Int) -> Voyage {
 test "tanks that starting fuel still takes up are soon counted out, to the ton" (seed: u64) {
   expect plan_voyage(voyage_with_tanks_in_use(seed, 1), 2_000_000) fails :impossible(_)
   expect plan_voyage(voyage_with_tanks_in_use(seed, 0), plenty) succeeds
+}
+
+test "a long voyage of one grade with room to spare gets a plan at the default effort" {
+  set_time_limit(120s)
+  (tanks, ports, tons) = each((12, 60, 1500), (8, 100, 1000), (24, 100, 4000))
+  planned = plan_voyage(voyage_of(steady_lines(tanks, ports, tons)), plenty)
+  if ports == 60 { expect total_cost(planned.logbook) <= 50_500_500 }
+}
+
+test "a leg that lacks room is named for certain, after a long and easy voyage" {
+  lines = steady_lines(24, 100, 4000)
+    + ";sells F at 500 fee 0 test 0 days; leg 30 days burns 12000 t F; port Beyond"
+  expect plan_voyage(voyage_of(lines), 100_000_000) fails :impossible(Obstacle {
+    leg: 100,
+    day: 700,
+    cause: :no_room,
+  })
 }

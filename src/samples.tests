@@ -99,6 +99,21 @@ pub fn varied_voyage(seed: u64, port_count: Int) -> Voyage {
   voyage_of(text + ";port End")
 }
 
+// One grade, like tanks of which half start full, and like legs. It ends with the port End.
+pub fn steady_lines(tank_count: Int, port_count: Int, tons: Int) -> Text {
+  var text = "reserve 200 t"
+  for tank in 1..=tank_count {
+    text += ";tank T{tank} 500 t holds {if tank > tank_count / 2 { 0 } else { 500 }} t F"
+  }
+
+  for call in 1..=port_count {
+    text += ";port P{call}; sells F at {500 + call * 37 % 100} fee 3000 test 3 days"
+    text += ";leg 7 days burns {tons} t F"
+  }
+
+  text + ";port End"
+}
+
 // The same voyage, with most tanks limited to some of its grades.
 pub fn with_takes(take voyage: Voyage, seed: u64) -> Voyage {
   var rng = random.new(~seed), intakes = List<Intake>()
