@@ -4,8 +4,10 @@ import ./cleanings { cleanings }
 import ./linear_model
 import ./model { least_cents }
 import ./obstacle { Obstacle }
+import ./plain_model { plain_cost }
 import ./samples {
-  Kind, medium_voyage, small_voyage, steady_lines, varied_voyage, voyage_of, with_cleanings,
+  Kind, medium_voyage, one_grade_voyage, small_voyage, steady_lines, varied_voyage, voyage_of,
+  with_cleanings,
 }
 
 const plenty = 1_000_000_000
@@ -137,4 +139,22 @@ test "a leg that lacks room is named for certain, after a long and easy voyage" 
     day: 700,
     cause: :no_room,
   })
+}
+
+test "the model of the plain way gets the owner's figure" {
+  expect plain_cost(voyage_of(steady_lines(12, 60, 1500))) == Money(50_500_500)
+}
+
+// With so little of the default effort, the searches seldom find a plan of their own.
+test "wherever the plain way is safe, there's a plan that's no dearer" {
+  set_time_limit(120s)
+  var safe = 0
+  for seed in 0..100 {
+    voyage = one_grade_voyage(u64(seed))
+    plain = plain_cost(voyage) else continue
+    expect total_cost(plan_voyage(voyage, plenty / 25).logbook) <= plain
+    safe += 1
+  }
+
+  expect 30 <= safe <= 90
 }

@@ -114,6 +114,31 @@ pub fn steady_lines(tank_count: Int, port_count: Int, tons: Int) -> Text {
   text + ";port End"
 }
 
+// A voyage of one grade and up to 100 ports. Tests often tie, and a port may sell nothing.
+pub fn one_grade_voyage(seed: u64) -> Voyage {
+  var rng = random.new(seed), text = "reserve {rng.below(200)} t", room = 0
+  for tank in 0..rng.between(3, 24) {
+    size = [500, rng.between(100, 900)][rng.below(2)]
+    held = if tank < 2 or rng.chance(0.5) { rng.between(size / 2, size) } else { 0 }
+    text += ";tank T{tank} {size} t holds {held} t F test {if tank < 2 { 0 } else { rng.below(3) }} days"
+    room += size
+  }
+
+  most = room / rng.between(3, 6)
+  for call in 0..[rng.between(1, 100), 100][rng.below(2)] {
+    text += ";port P{call}"
+    for _ in 0..if rng.chance(0.05) { 0 } else { rng.between(1, 3) } {
+      text += ";sells F at {rng.between(500, 520)} fee {rng.below(20_000)} test {rng.below(4)} days"
+    }
+
+    for _ in 0..if rng.chance(0.1) { 2 } else { 1 } {
+      text += ";leg {rng.between(4, 9)} days burns {rng.between(most / 2, most)} t F"
+    }
+  }
+
+  voyage_of(text + ";port End; sells F at 0 fee 0 test 0 days")
+}
+
 // The same voyage, with most tanks limited to some of its grades.
 pub fn with_takes(take voyage: Voyage, seed: u64) -> Voyage {
   var rng = random.new(~seed), intakes = List<Intake>()
