@@ -20,6 +20,7 @@ None.
 14. Without `--round`, nothing is rounded and no answer mentions rounding.
 15. No `takes` under a commented-out tank goes to another tank.
 16. No port's name hides a whole `reserve`, `tank`, `sells` or `leg` line.
+17. A voyage of one grade, no `takes` and up to 100 ports gets a plan at the default effort whenever the plain way is safe, and never a dearer one before rounding. The plain way fills every empty tank at every port, from the offer with the quickest test, and burns in the usual order.
 
 ## Other rules
 - A better grade can't stand in for the one that a leg requires. A leg burns its own grade, and only that grade counts toward its reserve.
@@ -33,6 +34,7 @@ None.
 - A tank is empty only at 0 t. Fuel is never pumped between tanks or off the ship, and every test is taken to pass.
 - One delivery may fill several tanks, for one fee. Nothing is bought at the last port.
 - The usual order compares the tanks as they are at the start of the day, after any delivery. A leg's first day has no "yesterday's last tank", so it follows the usual order throughout.
+- The plain way doesn't look ahead, so none of its tanks is needed sooner than another, and it burns the oldest tested fuel first. Of offers whose tests are as quick, it takes the one that costs least.
 - A tank's name and a grade are one word each, and their case is ignored. A grade that no leg burns is never bought, and keeps its row in the balance. A tank that holds 0 t of a grade still names it.
 - White space, between words and around a comment's `#`, is spaces, tabs and form feeds. A no-break space is part of a word.
 - With no safe plan, the leg that's named is the first that can't be finished, or a later one if the effort ran out before that was settled. A lack of empty tanks is only blamed on a leg that the ship can reach. Otherwise the message says how early the trouble may start.

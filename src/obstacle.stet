@@ -1,5 +1,6 @@
 // Explains a voyage that has no safe plan, by finding the leg where it goes wrong.
 import ./exact_search { ExactSearch }
+import ./plain_way { plain_layout }
 import ./problem { Problem, Solution }
 import ./voyage { Offer, Voyage }
 
@@ -52,6 +53,7 @@ fn as_far_as(voyage: Voyage, last_leg: Size) -> Voyage {
 type Finding = plan | no_plan | unknown
 
 fn look_for_plan(problem: Problem, work: Int) -> Finding {
+  if plain_layout(problem) is not none { return :plan }
   var search = ExactSearch(problem), best: Solution? = none
   search.run(problem, edit best, work)
   if best is not none { :plan } else if search.is_finished() { :no_plan } else { :unknown }

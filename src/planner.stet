@@ -5,6 +5,7 @@ import ./bill { total_cents, total_cost }
 import ./exact_search { ExactSearch }
 import ./logbook { Logbook, sail }
 import ./obstacle { Obstacle, find_obstacle }
+import ./plain_way { plain_solution }
 import ./problem { Problem, Solution }
 import ./rounding {
   Step, cents_added, is_rounding_of, only_the_extra_tons_are_billed, round_deliveries,
@@ -68,11 +69,16 @@ pub fn plan_voyage(voyage: Voyage, work: Int) -> Planned {
 }
 
 // The two searches take turns, each twice as long as the last, so that a small voyage ends early.
-// The seed is fixed, so the same file always gives the same plan.
+// Annealing starts from the plain way, unless the exact search has done better. The seed is fixed,
+// so the same file always gives the same plan.
 fn search(problem: Problem, work: Int) -> (ExactSearch, Solution?) {
   var exact = ExactSearch(problem), best: Solution? = none, rng = random.new(1)
   for halvings in reverse 2..8 {
     if exact.is_finished() { break }
+    if halvings == 6 and plain_solution(problem, work) is some(plain) {
+      if not (best is some(known) and known.cents <= plain.cents) { best = plain }
+    }
+
     if halvings < 7 { anneal(problem, edit best, edit rng, work >> halvings) }
     exact.run(problem, edit best, work >> halvings)
   }

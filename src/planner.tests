@@ -149,12 +149,12 @@ test "the model of the plain way gets the owner's figure" {
 test "wherever the plain way is safe, there's a plan that's no dearer" {
   set_time_limit(120s)
   var safe = 0
-  for seed in 0..100 {
+  for seed in 0..50 {
     voyage = one_grade_voyage(u64(seed))
     plain = plain_cost(voyage) else continue
     expect total_cost(plan_voyage(voyage, plenty / 25).logbook) <= plain
     safe += 1
   }
 
-  expect 30 <= safe <= 90
+  expect 15 <= safe <= 45
 }

@@ -124,7 +124,7 @@ pub fn one_grade_voyage(seed: u64) -> Voyage {
     room += size
   }
 
-  most = room / rng.between(3, 6)
+  most = room * rng.between(20, 45) / 100
   for call in 0..[rng.between(1, 100), 100][rng.below(2)] {
     text += ";port P{call}"
     for _ in 0..if rng.chance(0.05) { 0 } else { rng.between(1, 3) } {

@@ -6,7 +6,7 @@ import ./quantities { buy }
 import ./voyage { Fuel, SeaDay, Tons, Voyage }
 
 // A day after every voyage, for a tank that's never needed again.
-const no_deadline = Int.max_value()
+pub const no_deadline = Int.max_value()
 
 // The fuel in a tank, and the day when that tank is next cleaned or filled.
 pub data Stock { tank: Size, tons: Tons, fuel: Fuel?, empty_by: Int }
@@ -103,7 +103,8 @@ pub fn next_needed(voyage: Voyage, plan: Plan, tank: Size, grade: Size?, from_da
   no_deadline
 }
 
-fn burn_order(stocks: [Stock], day: Int, grade: Size) -> List<Size> {
+// The tanks that may be burned on this day, in the usual order.
+pub fn burn_order(stocks: [Stock], day: Int, grade: Size) -> List<Size> {
   stocks
     .filter(stock => stock.fuel is some(fuel) and fuel.grade == grade and fuel.tested_on <= day)
     .sorted_by(stock => stock.turn())

@@ -1,0 +1,90 @@
+// The plain way to sail: fill every empty tank at every port, from the offer with the quickest
+// test, and burn in the usual order. It takes no search, so it gives a long voyage a plan to start
+// from, where the searches may find none of their own.
+import ./layout { Layout }
+import ./problem { Problem, Solution }
+import ./quantities { buy }
+import ./schedule { Stock, burn_order, no_deadline }
+import ./voyage { Tank, Voyage }
+
+// Pricing a layout takes about 4 steps for the cube of its deliveries, and annealing does that
+// again on each turn. This allows for some 300 deliveries at the default effort.
+const work_per_cubed_delivery = 32
+
+// The plain way's tanks and offers, with the cheapest quantities, so it costs no more than filling
+// them to the brim. Returns none if it isn't safe, or if `work` is too little to price it.
+pub fn plain_solution(problem: Problem, work: Int) -> Solution? {
+  voyage = problem.voyage
+  layout = try plain_layout(problem)
+  deliveries = problem.useful_offers.count(offer => layout.uses(offer))
+  if deliveries.pow(3) > work / work_per_cubed_delivery { return none }
+
+  var cents = 0
+  for grade, demand in problem.demands {
+    quantities = buy(voyage, demand, layout.lots(voyage, grade), demand.last_day())
+      else panic("the plain way only fills empty tanks")
+    if quantities.shortfall > 0 { panic("the plain way has kept the reserve") }
+    cents += quantities.cents + quantities.fees(voyage)
+  }
+
+  Solution { layout, cents }
+}
+
+// Returns none if the plain way misses the reserve.
+pub fn plain_layout(problem: Problem) -> Layout? {
+  voyage = problem.voyage
+  kept_for = voyage.tanks.map(tank => grade_for(problem, tank))
+  grades = Set.of(kept_for.filter_map(grade => grade))
+  var layout = Layout(voyage), stocks = List<Stock>()
+  for number, tank in voyage.tanks {
+    stocks.push(Stock { tank: number, tons: tank.tons, fuel: tank.fuel, empty_by: no_deadline })
+  }
+
+  for day, needs in voyage.sea_days() {
+    for grade in grades {
+      empty = stocks.filter(stock => stock.tons == 0 and kept_for[stock.tank] == grade)
+      room = empty.sum(stock => voyage.tanks[stock.tank].capacity)
+      offer = quickest_offer(voyage, day, grade, room) else continue
+      for stock in empty {
+        stocks[stock.tank].tons = voyage.tanks[stock.tank].capacity
+        stocks[stock.tank].fuel = voyage.offers[offer].fuel()
+
+        // Any other offer would get no tons, and annealing would never take its tanks back.
+        if problem.useful_offers.has(offer) { layout.set(offer, stock.tank, true) }
+      }
+    }
+
+    usable = burn_order(stocks, day, needs.grade)
+    if usable.sum(tank => stocks[tank].tons) < needs.tons + needs.reserve { return none }
+    var left = needs.tons
+    for tank in usable {
+      tons = min(left, stocks[tank].tons)
+      stocks[tank].tons -= tons
+      left -= tons
+    }
+  }
+
+  layout
+}
+
+// Each tank is kept for one grade that has to be bought, and that it takes with no cleaning. That's
+// the one that it starts with, or else the one that's needed most.
+fn grade_for(problem: Problem, tank: Tank) -> Size? {
+  held = tank.fuel?.grade
+  fitting = problem.demands.filter(
+    each => each.total() > 0
+      and tank.takes(each.grade)
+      and tank.cleaning_for(each.grade, held) is none
+  )
+  fitting.max_by(each => (held == each.grade, each.total()))?.grade
+}
+
+// Of two that are as quick, it's the one that costs less for these tons.
+fn quickest_offer(voyage: Voyage, day: Int, grade: Size, tons: Int) -> Size? {
+  first = voyage.offers.partition_point(offer => offer.day < day)
+  end = voyage.offers.partition_point(offer => offer.day <= day)
+  at = try voyage.offers[first..end].find_min_by(
+    offer => (offer.grade != grade, offer.test_days, offer.price.units * tons + offer.fee.units)
+  )
+  if voyage.offers[first + at].grade == grade { first + at } else { none }
+}
