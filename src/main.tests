@@ -1241,3 +1241,64 @@ test "within a day, the tank that's needed sooner is listed first" with scenario
     expect run_command("-", input: input) == CommandResult { stdout }
   })
 }
+
+test "diesel that can't fit is refused, whatever heavy fuel is bought" with scenarios {
+  input = """
+    reserve 100 t
+    tank F700 700 t holds 700 t VLSFO
+    takes VLSFO
+    tank F800 800 t holds 800 t VLSFO
+    takes VLSFO
+    tank F900 900 t holds 900 t VLSFO
+    takes VLSFO
+    tank D1 100 t holds 100 t MGO
+    takes MGO
+    tank D2 100 t
+    takes MGO
+    port P1
+    sells VLSFO at 537 fee 3000 test 3 days
+    leg 7 days burns 400 t VLSFO
+    port P2
+    sells VLSFO at 574 fee 3000 test 3 days
+    leg 7 days burns 400 t VLSFO
+    port P3
+    sells VLSFO at 511 fee 3000 test 3 days
+    leg 7 days burns 400 t VLSFO
+    port P4
+    sells VLSFO at 548 fee 3000 test 3 days
+    leg 7 days burns 400 t VLSFO
+    port P5
+    sells VLSFO at 585 fee 3000 test 3 days
+    leg 7 days burns 400 t VLSFO
+    port P6
+    sells VLSFO at 522 fee 3000 test 3 days
+    leg 7 days burns 400 t VLSFO
+    port P7
+    sells VLSFO at 559 fee 3000 test 3 days
+    leg 7 days burns 400 t VLSFO
+    port P8
+    sells VLSFO at 596 fee 3000 test 3 days
+    leg 7 days burns 400 t VLSFO
+    port P9
+    sells VLSFO at 533 fee 3000 test 3 days
+    leg 7 days burns 400 t VLSFO
+    port P10
+    sells VLSFO at 570 fee 3000 test 3 days
+    leg 7 days burns 400 t VLSFO
+    port P11
+    sells VLSFO at 507 fee 3000 test 3 days
+    leg 7 days burns 400 t VLSFO
+    port A
+    sells MGO at 800 fee 2000 test 3 days
+    leg 3 days burns 50 t MGO reserve 0 t
+    port B
+    sells MGO at 800 fee 2000 test 0 days
+    leg 3 days burns 200 t MGO reserve 0 t
+    port End
+    """
+  stderr = "refuel: no plan gets through leg 13 (toward End) with its reserve of 0 t: "
+    + "there aren't enough empty tanks ready for MGO in time\n"
+  with_tool(() => {
+    expect run_command("-", input: input) == CommandResult { exit_code: 1, stderr }
+  })
+}

@@ -158,3 +158,44 @@ test "wherever the plain way is safe, there's a plan that's no dearer" {
 
   expect 15 <= safe <= 45
 }
+
+test "two grades in tight tanks of their own get the cheapest plan at the default effort" {
+  set_time_limit(120s)
+  lines = """
+    reserve 100 t
+    tank F1 700 t holds 700 t F; takes F
+    tank F2 500 t holds 500 t F; takes F
+    tank G1 150 t holds 150 t G; takes G
+    tank G2 350 t holds 350 t G; takes G
+    tank G3 350 t holds 0 t G; takes G
+    port A; leg 10 days burns 600 t F
+    port B; sells F at 661 fee 5000 test 5 days; sells G at 812 fee 1000 test 2 days
+    leg 8 days burns 480 t F
+    port C; sells F at 647 fee 3500 test 5 days; leg 3 days burns 180 t F
+    port D; sells F at 548 fee 2500 test 2 days; leg 7 days burns 420 t F
+    port E; sells F at 546 fee 3000 test 3 days; sells G at 799 fee 5500 test 5 days
+    sells G at 800 fee 1000 test 4 days; leg 8 days burns 480 t F
+    leg 1 days burns 60 t G reserve 30 t
+    port F; sells F at 641 fee 1000 test 2 days; sells G at 793 fee 4500 test 2 days
+    sells G at 798 fee 2000 test 3 days; leg 12 days burns 720 t F
+    leg 3 days burns 180 t G reserve 30 t
+    port G; sells F at 624 fee 4500 test 3 days; sells G at 766 fee 2500 test 2 days
+    sells G at 772 fee 5000 test 2 days; leg 4 days burns 240 t F
+    leg 1 days burns 60 t G reserve 30 t
+    port H; sells F at 580 fee 1500 test 4 days; sells F at 583 fee 2000 test 3 days
+    sells G at 858 fee 3000 test 3 days; sells G at 858 fee 1000 test 3 days
+    leg 5 days burns 300 t F
+    port I; sells F at 596 fee 4500 test 2 days; leg 10 days burns 600 t F
+    port J; sells F at 644 fee 5000 test 4 days; sells F at 646 fee 2500 test 4 days
+    leg 5 days burns 300 t F
+    port K; sells F at 668 fee 4500 test 5 days; leg 9 days burns 540 t F
+    leg 3 days burns 180 t G reserve 30 t
+    port L; sells F at 532 fee 5500 test 2 days; leg 10 days burns 600 t F
+    port M; sells F at 534 fee 3500 test 4 days; leg 8 days burns 480 t F
+    port N; sells F at 591 fee 1000 test 3 days; leg 3 days burns 180 t G reserve 30 t
+    port O; sells G at 767 fee 1500 test 3 days; sells G at 768 fee 4500 test 5 days
+    leg 9 days burns 540 t F
+    port P
+    """
+  expect_least_cost(voyage_of(lines), 3_323_560_00)
+}
