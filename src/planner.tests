@@ -6,8 +6,8 @@ import ./model { least_cents }
 import ./obstacle { Obstacle }
 import ./plain_model { plain_cost }
 import ./samples {
-  Kind, medium_voyage, one_grade_voyage, small_voyage, steady_lines, varied_voyage, voyage_of,
-  with_cleanings,
+  Kind, medium_voyage, one_grade_voyage, separate_voyage, small_voyage, steady_lines, varied_voyage,
+  voyage_of, with_cleanings,
 }
 
 const plenty = 1_000_000_000
@@ -198,4 +198,43 @@ test "two grades in tight tanks of their own get the cheapest plan at the defaul
     port P
     """
   expect_least_cost(voyage_of(lines), 3_323_560_00)
+}
+
+type Answer = least(Int) | refused(Obstacle)
+
+// Returns none unless the search is sure of the least cost, or of the first leg that fails.
+fn settled(voyage: Voyage, work: Int) -> Answer? {
+  planned = plan_voyage(voyage, work) catch failure {
+    :impossible(obstacle) = failure else return none
+    return if obstacle.cause is :unsettled(_) { none } else { :refused(obstacle) }
+  }
+
+  if planned.possible_saving() == 0 { :least(planned.floor.units) } else { none }
+}
+
+// The efforts are a hundredth of one second's and of the default.
+test "grades in their own tanks are settled together, if each is alone with a fifth of the effort" {
+  set_time_limit(120s)
+  grade_count = each(2, 3, 6)
+  var planned = 0, refused = 0
+  for seed in 0..60 {
+    alone = List
+      .filled_by(grade_count, grade => separate_voyage(u64(seed), grade_count, grade))
+      .filter_map(voyage => settled(voyage, plenty / 500))
+    if alone.size < grade_count { continue }
+    first_refusal = alone
+      .filter_map(answer => if answer is :refused(obstacle) { obstacle } else { none })
+      .min_by(obstacle => obstacle.leg)
+    together = settled(separate_voyage(u64(seed), grade_count), plenty / 100)
+    if first_refusal is some(obstacle) {
+      expect together == Answer.refused(obstacle)
+      refused += 1
+    } else {
+      cents = alone.sum(answer => if answer is :least(cents) { cents } else { 0 })
+      expect together == Answer.least(cents)
+      planned += 1
+    }
+  }
+
+  expect planned >= 5 and refused >= 5
 }

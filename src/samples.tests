@@ -139,6 +139,42 @@ pub fn one_grade_voyage(seed: u64) -> Voyage {
   voyage_of(text + ";port End; sells F at 0 fee 0 test 0 days")
 }
 
+// A voyage on which each tank takes one of `grade_count` grades, and starts with no other. If
+// `only` names a grade, the others' tanks and offers are left out, and their legs burn nothing.
+pub fn separate_voyage(seed: u64, grade_count: Int, only: Int? = none) -> Voyage {
+  var rng = random.new(seed), text = "reserve 0 t"
+  for tank in 0..3 * grade_count {
+    grade = tank % grade_count
+    size = rng.between(300, 700)
+    held = if tank < 2 * grade_count { size } else { 0 }
+    if (only else grade) == grade {
+      text += ";tank T{tank} {size} t holds {held} t G{grade}; takes G{grade}"
+    }
+  }
+
+  for call in 0..rng.between(8, 14) {
+    text += ";port P{call}"
+    for grade in 0..grade_count {
+      for _ in 0..if rng.chance(0.2) { 0 } else { rng.between(1, 2) } {
+        terms = "at {rng.between(500, 700)} fee {rng.below(5000)} test {rng.below(4)} days"
+        if (only else grade) == grade { text += ";sells G{grade} {terms}" }
+      }
+    }
+
+    for grade in 0..grade_count {
+      text += ";leg {rng.between(3, 8)} days burns "
+      tons = rng.between(100, 650)
+      text += if only is some(kept) and kept != grade {
+        "0 t G{kept}"
+      } else {
+        "{tons} t G{grade} reserve 50 t"
+      }
+    }
+  }
+
+  voyage_of(text + ";port End")
+}
+
 // The same voyage, with most tanks limited to some of its grades.
 pub fn with_takes(take voyage: Voyage, seed: u64) -> Voyage {
   var rng = random.new(~seed), intakes = List<Intake>()
