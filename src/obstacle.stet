@@ -12,15 +12,21 @@ pub type Cause =
 // No plan gets to the end of `leg`, which starts on `day`.
 pub data Obstacle { leg: Size, day: Int, cause: Cause }
 
-// The voyage has to be one with no plan. This finds the first leg that can't be finished, or a
-// later one if `work` isn't enough to settle it.
-pub fn find_obstacle(voyage: Voyage, work: Int) -> Obstacle {
-  var low = 0, high = voyage.legs.size - 1, reached = 0
-  while low < high {
-    middle = (low + high) / 2
-    finding = look_for_plan(Problem(as_far_as(voyage, middle)), work / 8)
-    if finding is :no_plan { high = middle } else { low = middle + 1 }
-    if finding is :plan { reached = middle + 1 }
+// The voyage has to be one with no plan, and `suspects` has the voyage of each of its groups that
+// may have none. This finds the first leg that can't be finished, or a later one if `work` isn't
+// enough to settle it.
+pub fn find_obstacle(voyage: Voyage, suspects: [Voyage], work: Int) -> Obstacle {
+  var high = voyage.legs.size - 1, reached = high
+  for suspect in suspects {
+    var low = 0, sailed = 0
+    while low < high {
+      middle = (low + high) / 2
+      finding = look_for_plan(Problem(as_far_as(suspect, middle)), work / 8)
+      if finding is :no_plan { high = middle } else { low = middle + 1 }
+      if finding is :plan { sailed = middle + 1 }
+    }
+
+    reached = min(reached, sailed)
   }
 
   problem = Problem(as_far_as(voyage, high))

@@ -1,3 +1,4 @@
+import ./groups { groups_of }
 import ./linear_model
 import ./model { least_cents }
 import ./samples { Kind, small_voyage, voyage_of, with_cleanings }
@@ -5,10 +6,14 @@ import ./voyage { Cleaning, Fuel, Intake, Tank, Tons, max_tons }
 
 const plenty = 1_000_000_000
 
+fn obstacle_of(voyage: Voyage, work: Int) -> Obstacle {
+  find_obstacle(voyage, groups_of(voyage).map(group => group.voyage), work)
+}
+
 test "the obstacle is the first leg that the model can't finish" (seed: u64) {
   voyage = each(small_voyage(seed), with_cleanings(small_voyage(seed), seed, 300))
   if least_cents(voyage) is not none { return }
-  leg = find_obstacle(voyage, plenty).leg
+  leg = obstacle_of(voyage, plenty).leg
   expect least_cents(Voyage { ..voyage, legs: voyage.legs[..leg] }) is not none
   expect least_cents(Voyage { ..voyage, legs: voyage.legs[..leg + 1] }) is none
 }
@@ -63,12 +68,12 @@ test "in real tons, the leg and its cause are true, even if the effort runs out"
   for seed in 600..900 {
     voyage = kind.varied_voyage(seed)
     if can_sail(voyage, voyage.legs.size) { continue }
-    first = find_obstacle(voyage, plenty)
+    first = obstacle_of(voyage, plenty)
     expect can_sail(voyage, first.leg) and first.cause is not :unsettled(_)
     expect_true(voyage, first)
     causes.push(first.cause)
 
-    hurried = find_obstacle(voyage, 0)
+    hurried = obstacle_of(voyage, 0)
     expect_true(voyage, hurried)
     named_later += Int(hurried.leg > first.leg)
   }
@@ -86,12 +91,12 @@ const one_tank = """
   """
 
 test "fuel that's for sale in time is useless without an empty tank" {
-  expect find_obstacle(voyage_of(one_tank), plenty) == Obstacle { leg: 1, day: 1, cause: :no_room }
+  expect obstacle_of(voyage_of(one_tank), plenty) == Obstacle { leg: 1, day: 1, cause: :no_room }
 }
 
 test "a slow test is told apart from a lack of room" {
   voyage = voyage_of(one_tank.replace("test 1 day", "test 2 days"))
-  expect find_obstacle(voyage, plenty) == Obstacle { leg: 1, day: 1, cause: :too_late(2) }
+  expect obstacle_of(voyage, plenty) == Obstacle { leg: 1, day: 1, cause: :too_late(2) }
 }
 
 // The first three legs need five tanks, which only a search finds out.
@@ -106,6 +111,6 @@ const too_few_tanks = """
 
 test "a leg that needs no fuel isn't said to lack room, even if the effort runs out" {
   voyage = voyage_of(too_few_tanks)
-  expect find_obstacle(voyage, plenty) == Obstacle { leg: 2, day: 2, cause: :no_room }
-  expect find_obstacle(voyage, 0) == Obstacle { leg: 3, day: 3, cause: :unsettled(0) }
+  expect obstacle_of(voyage, plenty) == Obstacle { leg: 2, day: 2, cause: :no_room }
+  expect obstacle_of(voyage, 0) == Obstacle { leg: 3, day: 3, cause: :unsettled(0) }
 }

@@ -1,8 +1,10 @@
 // Finds the cheapest plan that it can, in a fixed amount of work.
-import random
+import random { Rng }
 import ./annealing { anneal }
 import ./bill { total_cents, total_cost }
 import ./exact_search { ExactSearch }
+import ./groups { Group, groups_of }
+import ./layout { Layout }
 import ./logbook { Logbook, sail }
 import ./obstacle { Obstacle, find_obstacle }
 import ./plain_way { plain_solution }
@@ -49,18 +51,28 @@ pub type NoPlan = impossible(Obstacle) | gave_up
 pub fn plan_voyage(voyage: Voyage, work: Int) -> Planned {
   claim if succeeds { result.logbook.voyage == voyage }
 
-  problem = Problem(voyage)
-  (exact, best) = search(problem, work)
-  solution = best else {
-    if exact.is_finished() { fail NoPlan.impossible(find_obstacle(voyage, work)) }
-    fail NoPlan.gave_up
+  searches = search_groups(voyage, work)
+  if searches.any(search => search.is_impossible()) {
+    // Those that are known to fail go first, which leaves fewer legs to try for the others.
+    suspects = searches
+      .filter(search => search.best is none)
+      .sorted_by(search => not search.is_impossible())
+      .map(search => search.group.voyage)
+    fail NoPlan.impossible(find_obstacle(voyage, suspects, work))
   }
 
-  logbook = sail(voyage, plan_for(voyage, solution.layout)) catch breach {
+  var layout = Layout(voyage), floor_cents = 0
+  for search in searches {
+    solution = search.best else fail NoPlan.gave_up
+    search.group.add_to(edit layout, solution.layout)
+    floor_cents += search.exact.floor(solution)
+  }
+
+  logbook = sail(voyage, plan_for(voyage, layout)) catch breach {
     panic("the search proposed a plan that breaks a rule: {breach}")
   }
 
-  floor = Money.units(exact.floor(solution))
+  floor = Money.units(floor_cents)
   if floor > total_cost(logbook) {
     panic("the search's lower bound is above its own plan's bill")
   }
@@ -68,20 +80,49 @@ pub fn plan_voyage(voyage: Voyage, work: Int) -> Planned {
   Planned { logbook, floor }
 }
 
-// The two searches take turns, each twice as long as the last, so that a small voyage ends early.
-// Annealing starts from the plain way, unless the exact search has done better. The seed is fixed,
-// so the same file always gives the same plan.
-fn search(problem: Problem, work: Int) -> (ExactSearch, Solution?) {
-  var exact = ExactSearch(problem), best: Solution? = none, rng = random.new(1)
-  for halvings in reverse 2..8 {
-    if exact.is_finished() { break }
-    if halvings == 6 and plain_solution(problem, work) is some(plain) {
-      if not (best is some(known) and known.cents <= plain.cents) { best = plain }
-    }
+// How far the search of one group of grades has got.
+type Search { group: Group, problem: Problem, exact: ExactSearch, rng: Rng, best: Solution? = none }
 
-    if halvings < 7 { anneal(problem, edit best, edit rng, work >> halvings) }
-    exact.run(problem, edit best, work >> halvings)
+// The seed is fixed, so the same file always gives the same plan.
+fn Search.new(take group: Group) -> Search {
+  problem = Problem(group.voyage)
+  exact = ExactSearch(problem)
+  Search { group, problem, exact, rng: random.new(1) }
+}
+
+fn Search.is_impossible(self) -> Bool { @exact.is_finished() and @best is none }
+
+// Once any group is impossible, the others only need some plan, to show that they aren't at fault.
+fn Search.needs_turn(self, is_refused: Bool) -> Bool {
+  not @exact.is_finished() and (@best is none or not is_refused)
+}
+
+// Each turn is twice as long as the last, so that a small voyage ends early.
+const turn_count = 6
+
+// Every group gets the same turns as if it were the whole voyage, so it's settled as soon. But the
+// last turn is half of all the work, and only goes to a group that's left on its own.
+fn search_groups(voyage: Voyage, work: Int) -> List<Search> {
+  var searches = groups_of(voyage).map(group => Search(group))
+  for turn in 1..=turn_count {
+    is_refused = searches.any(search => search.is_impossible())
+    if turn == turn_count and searches.count(search => search.needs_turn(is_refused)) > 1 { break }
+    searches.parallel_each((_, edit search) => {
+      if search.needs_turn(is_refused) { search.take_turn(turn, work) }
+    })
   }
 
-  (exact, best)
+  searches
+}
+
+// Annealing joins in on the second turn. It starts from the plain way, unless the exact search has
+// done better.
+fn Search.take_turn(edit self, turn: Int, work: Int) {
+  if turn == 2 and plain_solution(@problem, work) is some(plain) {
+    if not (@best is some(known) and known.cents <= plain.cents) { @best = plain }
+  }
+
+  share = work >> (turn_count + 2 - turn)
+  if turn > 1 { anneal(@problem, edit @best, edit @rng, share) }
+  @exact.run(@problem, edit @best, share)
 }
