@@ -7,21 +7,28 @@ import ./quantities { buy }
 import ./schedule { Stock, burn_order, no_deadline }
 import ./voyage { Tank, Voyage }
 
-// Pricing a layout takes about 4 steps for the cube of its deliveries, and annealing does that
-// again on each turn. This allows for some 300 deliveries at the default effort.
-const work_per_cubed_delivery = 32
+// The owner relies on the plain way for up to 100 ports, so that many are priced at any effort.
+const deliveries_always_priced = 100
+
+// Pricing takes a few steps for the cube of a layout's lots, and annealing does it again on each
+// turn. This allows for some 400 lots at the default effort.
+const work_per_cubed_lot = 16
 
 // The plain way's tanks and offers, with the cheapest quantities, so it costs no more than filling
 // them to the brim. Returns none if it isn't safe, or if `work` is too little to price it.
 pub fn plain_solution(problem: Problem, work: Int) -> Solution? {
   voyage = problem.voyage
   layout = try plain_layout(problem)
+  lots = problem.demands.map(demand => layout.lots(voyage, demand.grade))
   deliveries = problem.useful_offers.count(offer => layout.uses(offer))
-  if deliveries.pow(3) > work / work_per_cubed_delivery { return none }
+  if deliveries > deliveries_always_priced
+      and lots.sum(each => each.size.pow(3)) > work / work_per_cubed_lot {
+    return none
+  }
 
   var cents = 0
   for grade, demand in problem.demands {
-    quantities = buy(voyage, demand, layout.lots(voyage, grade), demand.last_day())
+    quantities = buy(voyage, demand, lots[grade], demand.last_day())
       else panic("the plain way only fills empty tanks")
     if quantities.shortfall > 0 { panic("the plain way has kept the reserve") }
     cents += quantities.cents + quantities.fees(voyage)

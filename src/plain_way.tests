@@ -25,7 +25,10 @@ test "a tank that starts with diesel is kept for diesel" {
   expect plain_solution(Problem(voyage_of(lines)), plenty) is not none
 }
 
-test "it isn't priced if that would take far more than the effort" {
-  problem = Problem(voyage_of(steady_lines(12, 400, 1500)))
-  expect plain_layout(problem) is not none and plain_solution(problem, plenty) is none
+test "past 100 ports, it's only priced if that fits the effort" {
+  (ports, work, is_priced) =
+    each((100, 0, true), (110, 0, false), (110, plenty, true), (500, plenty, false))
+  problem = Problem(voyage_of(steady_lines(12, ports, 1500)))
+  expect plain_layout(problem) is not none
+  expect (plain_solution(problem, work) is not none) == is_priced
 }

@@ -145,18 +145,18 @@ test "the model of the plain way gets the owner's figure" {
   expect plain_cost(voyage_of(steady_lines(12, 60, 1500))) == Money(50_500_500)
 }
 
-// With so little of the default effort, the searches seldom find a plan of their own.
+// With no effort, the searches can't make up for a fault. With more, they only keep a cheaper plan.
 test "wherever the plain way is safe, there's a plan that's no dearer" {
   set_time_limit(120s)
   var safe = 0
-  for seed in 0..50 {
+  for seed in 0..100 {
     voyage = one_grade_voyage(u64(seed))
     plain = plain_cost(voyage) else continue
-    expect total_cost(plan_voyage(voyage, plenty / 25).logbook) <= plain
+    expect total_cost(plan_voyage(voyage, 0).logbook) <= plain
     safe += 1
   }
 
-  expect 15 <= safe <= 45
+  expect 30 <= safe <= 90
 }
 
 test "two grades in tight tanks of their own get the cheapest plan at the default effort" {
