@@ -122,6 +122,22 @@ def voyage_with_known_cost(seed, tank_count, port_count):
     return tanks, ports + [Port("End", [], [])], cost
 
 
+# Each grade has tanks of its own, of which half start full. A leg burns about `share` of their room.
+def separate_voyage(seed, grades, tank_count, port_count, share):
+    rng = random.Random(seed)
+    tanks, room = [], dict.fromkeys(grades, 0)
+    for number in range(tank_count):
+        grade, size = grades[number % len(grades)], rng.randrange(300, 900)
+        tanks.append(Tank(size, size * (number < tank_count / 2), grade, takes={grade: None}))
+        room[grade] += size
+    ports = []
+    for number in range(port_count):
+        tons = {grade: int(room[grade] * share * rng.uniform(0.6, 1.4)) for grade in grades}
+        legs = [Leg(rng.randrange(5, 12), tons[grade], grade, 100) for grade in grades]
+        ports.append(Port(f"P{number}", [random_offer(rng, grade) for grade in grades], legs))
+    return tanks, ports + [Port("End", [], [])]
+
+
 def random_offer(rng, grade):
     return Offer(grade, Decimal(rng.randrange(50000, 90000)) / 100, rng.randrange(9000), rng.randrange(5))
 
@@ -360,7 +376,7 @@ for seed, size in enumerate([(6, 4), (7, 6), (7, 9), (8, 12), (10, 25)]):
 assert met == AWKWARD_CASES, f"no voyage had {AWKWARD_CASES - met}"
 
 # With cleanings too, 8 tanks and 12 ports should usually be settled at the usual effort. Some of
-# these have no room to spare, for which README.md gives a saving of up to about 4%.
+# these have no room to spare, and README.md gives savings of a few percent for them.
 met, savings = set(), []
 for seed, size in enumerate([(8, 12)] * 20 + [(12, 40)]):
     cost, saving, cases = follow(*piped_voyage(seed, *size), effort=5)
@@ -369,6 +385,15 @@ for seed, size in enumerate([(8, 12)] * 20 + [(12, 40)]):
     savings.append(saving)
 assert met >= CLEANING_CASES, f"no voyage had {CLEANING_CASES - met}"
 assert savings[:20].count(0) >= 16, savings
+
+# Grades in their own tanks are searched apart, and their plans are put together.
+for seed, size in enumerate([("FG", 8, 12), ("FGH", 12, 12), ("FGHIJ", 20, 10)]):
+    assert follow(*separate_voyage(seed, *size, share=0.15), effort=5)[1] == 0
+
+# The first gets little further than the plain way. The limits are README.md's figures.
+for share, most in [(0.25, "0.18"), (0.1, "0.01")]:
+    cost, saving, _ = follow(*separate_voyage(0, "F", 12, 100, share), effort=5)
+    assert saving < cost * Decimal(most)
 
 # These are too large for the models. No plan is cheaper than `least`, and one costs just that.
 was_beaten = False

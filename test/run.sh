@@ -42,6 +42,18 @@ expect 1 "there aren't enough empty tanks ready for F in time" slow
 sed 's/reserve 0 t/reserve 1 t/' long > impossible
 expect 1 'no plan gets through leg 1' impossible
 
+# The plain way gives 100 ports a plan, however many tanks there are.
+{
+  echo 'reserve 0 t'
+  for tank in $(seq 1000); do echo "tank T$tank 100 t"; done
+  for port in $(seq 100); do
+    printf 'port P\nsells F at %s fee 3000 test 0 days\n' $((500 + port * 37 % 100))
+    echo 'leg 36 days burns 25000 t F'
+  done
+  echo 'port End'
+} > wide
+expect 0 'Total cost' wide
+
 printf 'tank \377 5 t\n' > binary
 expect 2 "the file isn't UTF-8 text" binary
 expect 2 'no such file or folder' missing
