@@ -37,7 +37,6 @@ None.
 - The plain way doesn't look ahead, so none of its tanks is needed sooner than another, and it burns the oldest tested fuel first. Of offers whose tests are as quick, it takes the one that costs least.
 - A tank's name and a grade are one word each, and their case is ignored. A grade that no leg burns is never bought, and keeps its row in the balance. A tank that holds 0 t of a grade still names it.
 - White space, between words and around a comment's `#`, is spaces, tabs and form feeds. A no-break space is part of a word.
-- Where each tank takes just one grade and starts with no other, the default effort settles the voyage whenever it would settle each grade alone within a second. So with many hard grades, a run may take longer than its effort says.
 - With no safe plan, the leg that's named is the first that can't be finished, or a later one if the effort ran out before that was settled. A lack of empty tanks is only blamed on a leg that the ship can reach. Otherwise the message says how early the trouble may start.
 - If the fuel aboard runs short before any more could be bought and tested, that's the reason given, even if no tank takes the grade.
 - Deliveries are rounded in the order of the purchases. So if either of two could be rounded, but not both, the earlier one is. A delivery is rounded all the way or not at all.

@@ -185,14 +185,40 @@ error. Don't round it up by hand, but try a smaller N:
 ## How cheap the plan is
 
 The search stops once it has ruled out every cheaper plan, and then prints "No plan costs less". With
-up to about 8 tanks and 12 ports, that usually takes under a second if the ship has room to spare.
-Otherwise it stops after about five seconds, or N with `--effort N`, and prints its best plan with the
-most that another could save. In trials of up to 100 ports, that was usually under 1% with room to
-spare, and up to about 4% without. With cleanings, about nine in ten trials of 8 tanks and 12 ports got
-"No plan costs less". It's harder where several tanks have to be cleaned.
+8 tanks and 12 ports, that took under a second in nearly every trial with room to spare. It did in
+about three in four if a leg burns a quarter to a third of what the ship holds, or if tanks have to be
+cleaned. Otherwise it stops within about five seconds, or N with `--effort N`, and prints its best plan
+with the most that another could save. Hundreds of tanks can take a few times as long.
 
-It may find no plan, though there is one, with several hundred ports, or with about 40 if the tanks are
-barely enough. The effort is counted in steps, so the same file and effort always give the same plan.
+**On a long voyage, read that figure.** This is the share of the total that it came to, in about 1,000
+trials of 4 to 24 tanks at the default effort:
+
+| Voyage | Up to 25 ports | 40 to 50 ports | 100 ports |
+|-|-|-|-|
+| One grade, and a leg burns a tenth of what the ship holds | 0.1% at worst | 0.1% at worst | usually under 1%, and 5% at worst |
+| One grade, and a leg burns more | under 1% | usually under 1%, and 9% at worst | usually 5% to 15%, and 18% at worst |
+| Two grades that share tanks, with room to spare | under 1% | under 1% | about 1% at worst |
+| Two grades that share barely enough tanks | a few percent, and 8% at worst | a few percent, and 8% at worst | a few percent, and 5% at worst |
+| Tanks that have to be cleaned | usually under 4%, and 8% at worst | usually 1% to 4%, and 7% at worst | usually 2% to 6%, and 12% at worst |
+
+The large figures can be real savings, even with room to spare, and they grow with the spread of the
+prices. One voyage of 12 tanks and 50 ports, whose legs each burn a quarter of what the ship holds, gets
+a plan that's 3.8% dearer than the cheapest, which `--effort 20` finds. With 100 ports it can take
+`--effort 100` or more.
+
+**The plain way** is to fill every empty tank at every port, from the offer with the quickest test, and
+burn the oldest tested fuel first. Whenever that's safe, a voyage of one grade, no `takes` and up to
+100 ports gets a plan, and never a dearer one before rounding. It's tried on other voyages too, with
+each tank kept for one grade and none cleaned, up to about 200 ports at the default effort.
+
+**Grades that share no tank are searched apart,** on as many cores as there are. So where each tank
+takes just one grade, and starts with no other, the default effort settles the voyage if it settles
+each grade alone within a second. If more than two such grades are hard, each can add about half to the
+time, unless there's a core for it.
+
+It may find no plan, though there is one, if the plain way isn't safe or the voyage has more than about
+200 ports. Where two grades share barely enough tanks, about one trial in 25 ended with exit 3, even
+with 12 ports. The effort is counted in steps, so the same file and effort always give the same plan.
 A higher effort is a different search, and now and then ends on a slightly dearer plan.
 
 | Exit code | Meaning |
@@ -252,14 +278,20 @@ show that a plan is found whenever there is one, or rule out the program stoppin
   9,000 t, 6 ports, three grades and prices in cents. Both cover `takes` and cleanings, on up to 5
   ports. Beyond that size, the verdict and the saving are tested only on 60-port voyages that are made
   so that their least cost is known, and those have no `takes`.
+- **That there's a plan wherever the plain way is safe, and no dearer one.** It's compared with a model
+  (src/plain_model.tests), on up to 24 tanks and 100 ports.
+- **That grades in their own tanks are settled as soon as each alone.** Drawn voyages of up to 6 grades
+  and 14 ports are compared with the same voyages planned a grade at a time, at a small effort.
+- **The order of a day's tanks in the burn order.** It's compared with a model (src/passages.tests), on
+  up to 7 tanks and 5 ports.
 - **Which deliveries are rounded, and which tank gets the extra tons.** These are compared with a model
   (src/rounding.tests) that allows for any burn order, on up to 7 tanks and 5 ports. The script below
   checks the wording, and that each delivery that's left alone is pointed out, on up to 40 ports.
-- **Telling comments from names, and pointing out the grades that no leg burns.** Both are tested on
-  drawn files.
+- **Telling comments from names, refusing a `takes` under a commented-out tank or a line in a port's
+  name, and pointing out the grades that no leg burns.** These are tested on drawn files.
 - **Reading the file's numbers and names, printing the tables, the order of the cleanings, and the
-  days and order of the lines in the burn order.** A script (test/follow_report.py) follows printed
-  reports of up to 12 tanks or 60 ports a ton at a time, and checks every column. They include starting
+  days of the lines in the burn order.** A script (test/follow_report.py) follows printed
+  reports of up to 20 tanks or 100 ports a ton at a time, and checks every column. They include starting
   fuel that waits for its test, a change of grade at sea, two deliveries of one grade at a port, a port
   that sells nothing, and a tank that's cleaned twice.
 
@@ -269,5 +301,6 @@ A *layout* (src/layout.stet) sets tanks aside for offers, which settles the clea
 the cheapest quantities are a flow problem (src/quantities.stet), and the tank that's needed soonest is
 burned first (src/schedule.stet). src/planner.stet looks for the best layout by branch and bound
 (src/exact_search.stet, with its bound in src/outlook.stet and src/outlooks.stet), taking turns with
-simulated annealing (src/annealing.stet). src/rounding.stet then tops up one delivery at a time, and
-keeps each change that the logbook accepts.
+simulated annealing (src/annealing.stet), which can start from the plain way (src/plain_way.stet). It
+does that for each group of grades that shares no tank with the others (src/groups.stet).
+src/rounding.stet then tops up one delivery at a time, and keeps each change that the logbook accepts.
