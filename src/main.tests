@@ -2,6 +2,8 @@
 import random
 import server/scenarios { CommandResult, run_command }
 
+with scenarios
+
 // The cheap fuel at Brava needs an empty tank, and two days for its test.
 const two_calls = """
   reserve 10 t
@@ -16,11 +18,32 @@ const two_calls = """
   port Cruz
   """
 
-fn with_tool(scene: fn()) {
-  scenarios.run(main, autostart: false, files: [("voyage.txt", two_calls)], scene)
+// Runs the command on a new machine, whose only file is `two_calls` as voyage.txt.
+fn refuel(arguments: Str, input: Str = "") -> CommandResult {
+  var answer = CommandResult {}
+  scenarios.run(main, autostart: false, files: [("voyage.txt", two_calls)], () => {
+    answer = run_command(arguments, input: input)
+  })
+
+  answer
 }
 
-test "a voyage is planned from a file or from standard input" with scenarios {
+// The answer when there's no safe plan. `unburned` is a grade that no leg burns, with its line.
+fn refusal(leg: Str, reserve: Int, cause: Str, unburned: Str? = none) -> CommandResult {
+  var stderr = "refuel: no plan gets through leg {leg} with its reserve of {reserve} t: {cause}\n"
+  if unburned is some(grade) {
+    stderr += "refuel: No leg burns {grade}, so none is bought or used. Check its spelling.\n"
+  }
+
+  CommandResult { exit_code: 1, stderr }
+}
+
+// The answer to a mistake in the command or the file.
+fn mistake(message: Str) -> CommandResult {
+  CommandResult { exit_code: 2, stderr: "refuel: {message}\n" }
+}
+
+test "a voyage is planned from a file or from standard input" {
   stdout = """
     PURCHASES
     Day  Port   Grade  Tons   Price    Fee       Cost  Test back  Tanks
@@ -50,43 +73,35 @@ test "a voyage is planned from a file or from standard input" with scenarios {
     HFO       30      80     100     10
 
     """
-  with_tool(() => {
-    expect run_command("voyage.txt") == CommandResult { stdout }
-    expect run_command("-", input: two_calls) == CommandResult { stdout }
-  })
+  expect refuel("voyage.txt") == CommandResult { stdout }
+  expect refuel("-", two_calls) == CommandResult { stdout }
 }
 
-test "a voyage that needs nothing says so, and points out a grade that's never burned"
-    with scenarios {
+test "a voyage that needs nothing says so, and points out a grade that's never burned" {
   input = two_calls.replace("burns 50", "burns 0").replace("HFO at 900", "HF0 at 900")
-  with_tool(() => {
-    stdout = run_command("-", input: input).stdout
-    expect stdout.starts_with(
-      "PURCHASES\nNone are needed.\n\nTotal cost 0.00. No plan costs less.\n"
-        + "No leg burns HF0 (line 5), so none is bought or used. Check its spelling.\n\n"
-    )
-    expect stdout.contains("\n  2  Cruz    HFO         10            30\n")
-    expect stdout.ends_with("\nHF0        0       0       0      0\n")
-  })
+  stdout = refuel("-", input).stdout
+  expect stdout.starts_with(
+    "PURCHASES\nNone are needed.\n\nTotal cost 0.00. No plan costs less.\n"
+      + "No leg burns HF0 (line 5), so none is bought or used. Check its spelling.\n\n"
+  )
+  expect stdout.contains("\n  2  Cruz    HFO         10            30\n")
+  expect stdout.ends_with("\nHF0        0       0       0      0\n")
 }
 
-fn refusal(leg: Str, cause: Str) -> CommandResult {
-  stderr = "refuel: no plan gets through leg {leg} with its reserve of 10 t: {cause}\n"
-  CommandResult { exit_code: 1, stderr }
+test "a voyage with no safe plan exits with 1, and says where and why" {
+  expect refuel("-", two_calls.replace("test 1 day", "test 3 days")) == refusal(
+    "1 (toward Brava)",
+    reserve: 10,
+    cause: "the HFO aboard falls 10 t short before any more can be bought and tested",
+  )
+  expect refuel("-", two_calls.replace("100 t", "49 t")) == refusal(
+    "2 (toward Cruz)",
+    reserve: 10,
+    cause: "there aren't enough empty tanks to load the HFO in time",
+  )
 }
 
-test "a voyage with no safe plan exits with 1, and says where and why" with scenarios {
-  with_tool(() => {
-    expect run_command("-", input: two_calls.replace("test 1 day", "test 3 days")) == refusal(
-      "1 (toward Brava)",
-      "the HFO aboard falls 10 t short before any more can be bought and tested",
-    )
-    expect run_command("-", input: two_calls.replace("100 t", "49 t"))
-      == refusal("2 (toward Cruz)", "there aren't enough empty tanks to load the HFO in time")
-  })
-}
-
-test "a # in a grade doesn't let its fuel be burned before its test is back" with scenarios {
+test "a # in a grade doesn't let its fuel be burned before its test is back" {
   input = """
     reserve 100 t
     tank A 1000 t holds 600 t FO#6 test 3 days
@@ -94,14 +109,14 @@ test "a # in a grade doesn't let its fuel be burned before its test is back" wit
     leg 5 days burns 300 t FO#6
     port Cristobal
     """
-  stderr = "refuel: no plan gets through leg 1 (toward Cristobal) with its reserve of 100 t: "
-    + "the FO#6 aboard falls 280 t short before any more can be bought and tested\n"
-  with_tool(() => {
-    expect run_command("-", input: input) == CommandResult { exit_code: 1, stderr }
-  })
+  expect refuel("-", input) == refusal(
+    "1 (toward Cristobal)",
+    reserve: 100,
+    cause: "the FO#6 aboard falls 280 t short before any more can be bought and tested",
+  )
 }
 
-test "tanks, piers and fuels keep the # in their names, beside comments" with scenarios {
+test "tanks, piers and fuels keep the # in their names, beside comments" {
   input = """
     #Tanks by their numbers
     reserve 100 t # on every leg
@@ -136,12 +151,10 @@ test "tanks, piers and fuels keep the # in their names, beside comments" with sc
     FO#6     600     100     300    400
 
     """
-  with_tool(() => {
-    expect run_command("-", input: input) == CommandResult { stdout }
-  })
+  expect refuel("-", input) == CommandResult { stdout }
 }
 
-test "FO#6 isn't burned as FO#2" with scenarios {
+test "FO#6 isn't burned as FO#2" {
   input = """
     reserve 10 t
     tank A 1000 t holds 600 t FO#6
@@ -150,27 +163,22 @@ test "FO#6 isn't burned as FO#2" with scenarios {
     leg 5 days burns 300 t FO#2
     port Cristobal
     """
-  stderr = "refuel: no plan gets through leg 1 (toward Cristobal) with its reserve of 10 t: "
-    + "the FO#2 aboard falls 290 t short before any more can be bought and tested\n"
-    + "refuel: No leg burns FO#6 (line 2), so none is bought or used. Check its spelling.\n"
-  with_tool(() => {
-    expect run_command("-", input: input) == CommandResult { exit_code: 1, stderr }
-  })
+  expect refuel("-", input) == refusal(
+    "1 (toward Cristobal)",
+    reserve: 10,
+    cause: "the FO#2 aboard falls 290 t short before any more can be bought and tested",
+    unburned: "FO#6 (line 2)",
+  )
 }
 
-test "a mistake in the file or the command exits with 2" with scenarios {
-  with_tool(() => {
-    expect run_command("x")
-      == CommandResult { exit_code: 2, stderr: "refuel: \"x\": no such file or folder\n" }
-    expect run_command("-", input: "\ntank A 0 t")
-      == CommandResult { exit_code: 2, stderr: "refuel: line 2: a tank's size is at least 1 t\n" }
-    expect run_command("-", input: "")
-      == CommandResult { exit_code: 2, stderr: "refuel: the ship has no tanks\n" }
-    expect run_command("voyage.txt --effort 0").exit_code == 2
-  })
+test "a mistake in the file or the command exits with 2" {
+  expect refuel("x") == mistake("\"x\": no such file or folder")
+  expect refuel("-", "\ntank A 0 t") == mistake("line 2: a tank's size is at least 1 t")
+  expect refuel("-", "") == mistake("the ship has no tanks")
+  expect refuel("voyage.txt --effort 0").exit_code == 2
 }
 
-test "a grade that's misspelled in an offer is pointed out with the total cost" with scenarios {
+test "a grade that's misspelled in an offer is pointed out with the total cost" {
   input = """
     reserve 100 t
     tank A 600 t holds 400 t VLSFO
@@ -212,12 +220,10 @@ test "a grade that's misspelled in an offer is pointed out with the total cost" 
     VLSF0      0       0       0      0
 
     """
-  with_tool(() => {
-    expect run_command("-", input: input) == CommandResult { stdout }
-  })
+  expect refuel("-", input) == CommandResult { stdout }
 }
 
-test "a grade that's misspelled in a tank is pointed out when there's no plan" with scenarios {
+test "a grade that's misspelled in a tank is pointed out when there's no plan" {
   input = """
     reserve 100 t
     tank A 600 t holds 400 t VSLFO
@@ -227,16 +233,15 @@ test "a grade that's misspelled in a tank is pointed out when there's no plan" w
     leg 5 days burns 250 t VLSFO
     port Colombo
     """
-  stderr = "refuel: no plan gets through leg 1 (toward Colombo) with its reserve of 100 t: "
-    + "the VLSFO aboard falls 300 t short before any more can be bought and tested\n"
-    + "refuel: No leg burns VSLFO (line 2), so none is bought or used. Check its spelling.\n"
-  with_tool(() => {
-    expect run_command("-", input: input) == CommandResult { exit_code: 1, stderr }
-  })
+  expect refuel("-", input) == refusal(
+    "1 (toward Colombo)",
+    reserve: 100,
+    cause: "the VLSFO aboard falls 300 t short before any more can be bought and tested",
+    unburned: "VSLFO (line 2)",
+  )
 }
 
-test "unburned grades are listed by first mention, and a leg of 0 t burns its grade"
-    with scenarios {
+test "unburned grades are listed by first mention, and a leg of 0 t burns its grade" {
   input = """
     # The MGO is kept, though none is burned.
     reserve 100 t
@@ -278,9 +283,7 @@ test "unburned grades are listed by first mention, and a leg of 0 t burns its gr
     HSFO       0       0       0      0
 
     """
-  with_tool(() => {
-    expect run_command("-", input: input) == CommandResult { stdout }
-  })
+  expect refuel("-", input) == CommandResult { stdout }
 }
 
 // Each row has two spellings of one grade.
@@ -318,42 +321,38 @@ fn file_with_stray_grades(seed: u64) -> (Text, List<Text>) {
   (lines.join(["\n", "\r\n", "\r"][rng.below(3)]), warnings)
 }
 
-test "just the grades that no leg burns are pointed out, with a plan or without" with scenarios {
+test "just the grades that no leg burns are pointed out, with a plan or without" {
   var met = Set<(Int, Int)>()
   for seed in 0..200 {
     (input, warnings) = file_with_stray_grades(u64(seed))
-    with_tool(() => {
-      answer = run_command("-", input: input)
-      met.add((answer.exit_code, warnings.size))
-      if answer.exit_code == 0 {
-        verdict = answer.stdout.split_text("\n\n").get(1) else panic("the report has no verdict")
-        expect verdict.lines()[1..].join("\n") == warnings.join("\n") and answer.stderr == ""
-        expect answer.stdout.lower_ascii().count("no leg burns") == warnings.size
-      } else {
-        expect answer.exit_code == 1 and answer.stdout == ""
-        expect answer.stderr.lines()[1..].join("\n")
-          == warnings.map(warning => "refuel: {warning}").join("\n")
-      }
+    answer = refuel("-", input)
+    met.add((answer.exit_code, warnings.size))
+    if answer.exit_code == 0 {
+      verdict = answer.stdout.split_text("\n\n").get(1) else panic("the report has no verdict")
+      expect verdict.lines()[1..].join("\n") == warnings.join("\n") and answer.stderr == ""
+      expect answer.stdout.lower_ascii().count("no leg burns") == warnings.size
+    } else {
+      expect answer.exit_code == 1 and answer.stdout == ""
+      expect answer.stderr.lines()[1..].join("\n")
+        == warnings.map(warning => "refuel: {warning}").join("\n")
+    }
 
-      // A mistake is reported alone.
-      expect run_command("-", input: input + "\nship").stderr.lines().size == 1
-    })
+    // A mistake is reported alone.
+    expect refuel("-", input + "\nship").stderr.lines().size == 1
   }
 
   // There were from 0 to 3 such grades, both with a plan and without.
   expect met.size == 8
 }
 
-test "a grade that's pointed out can't send commands to the terminal" with scenarios {
+test "a grade that's pointed out can't send commands to the terminal" {
   input = two_calls.replace("HFO at {each("100.25", "900")}", "H\u{1b}[2J at 5")
-  with_tool(() => {
-    answer = run_command("-", input: input)
-    printed = answer.stdout + answer.stderr
-    expect printed.contains("No leg burns H") and not printed.contains("\u{1b}")
-  })
+  answer = refuel("-", input)
+  printed = answer.stdout + answer.stderr
+  expect printed.contains("No leg burns H") and not printed.contains("\u{1b}")
 }
 
-test "each tank is only filled with the grades that it takes" with scenarios {
+test "each tank is only filled with the grades that it takes" {
   input = """
     reserve 100 t
     tank 1P 600 t holds 300 t VLSFO
@@ -406,12 +405,10 @@ test "each tank is only filled with the grades that it takes" with scenarios {
     MGO        0     200     100    100
 
     """
-  with_tool(() => {
-    expect run_command("-", input: input) == CommandResult { stdout }
-  })
+  expect refuel("-", input) == CommandResult { stdout }
 }
 
-test "a grade that no tank takes is the reason that there's no plan" with scenarios {
+test "a grade that no tank takes is the reason that there's no plan" {
   input = """
     reserve 0 t
     tank 1 400 t holds 300 t VLSFO
@@ -426,14 +423,11 @@ test "a grade that no tank takes is the reason that there's no plan" with scenar
     leg 2 days burns 200 t MGO
     port Rotterdam
     """
-  stderr = "refuel: no plan gets through leg 3 (toward Rotterdam) with its reserve of 0 t: "
-    + "no tank takes MGO\n"
-  with_tool(() => {
-    expect run_command("-", input: input) == CommandResult { exit_code: 1, stderr }
-  })
+  expect refuel("-", input)
+    == refusal("3 (toward Rotterdam)", reserve: 0, cause: "no tank takes MGO")
 }
 
-test "a takes line under a port is a mistake" with scenarios {
+test "a takes line under a port is a mistake" {
   input = """
     reserve 100 t
     tank 1 400 t holds 300 t VLSFO
@@ -445,13 +439,10 @@ test "a takes line under a port is a mistake" with scenarios {
     leg 1 day burns 100 t VLSFO
     port Vigo
     """
-  stderr = "refuel: line 7: 'takes' belongs straight under its tank\n"
-  with_tool(() => {
-    expect run_command("-", input: input) == CommandResult { exit_code: 2, stderr }
-  })
+  expect refuel("-", input) == mistake("line 7: 'takes' belongs straight under its tank")
 }
 
-test "a cleaning that pays is listed and billed, and its tank is burned first" with scenarios {
+test "a cleaning that pays is listed and billed, and its tank is burned first" {
   input = """
     reserve 100 t
     tank 1P 500 t holds 200 t VLSFO
@@ -517,15 +508,13 @@ test "a cleaning that pays is listed and billed, and its tank is burned first" w
     MGO      200     200     400      0
 
     """
-  with_tool(() => {
-    expect run_command("-", input: input) == CommandResult { stdout }
+  expect refuel("-", input) == CommandResult { stdout }
 
-    // Its deliveries are round already, so rounding adds no tons.
-    expect run_command("- --round 100", input: input) == CommandResult { stdout }
-  })
+  // Its deliveries are round already, so rounding adds no tons.
+  expect refuel("- --round 100", input) == CommandResult { stdout }
 }
 
-test "a cleaning that costs a cent more than it saves isn't done" with scenarios {
+test "a cleaning that costs a cent more than it saves isn't done" {
   input = """
     reserve 0 t
     tank 1 900 t holds 600 t VLSFO
@@ -577,12 +566,10 @@ test "a cleaning that costs a cent more than it saves isn't done" with scenarios
     MGO      200     200     400      0
 
     """
-  with_tool(() => {
-    expect run_command("-", input: input) == CommandResult { stdout }
-  })
+  expect refuel("-", input) == CommandResult { stdout }
 }
 
-test "a tank isn't cleaned for the grade that it last held" with scenarios {
+test "a tank isn't cleaned for the grade that it last held" {
   input = """
     reserve 0 t
     tank A 200 t holds 0 t MGO
@@ -651,12 +638,10 @@ test "a tank isn't cleaned for the grade that it last held" with scenarios {
     ULSF0      0       0       0      0
 
     """
-  with_tool(() => {
-    expect run_command("-", input: input) == CommandResult { stdout }
-  })
+  expect refuel("-", input) == CommandResult { stdout }
 }
 
-test "a tank that can't be cleaned in time is the reason that there's no plan" with scenarios {
+test "a tank that can't be cleaned in time is the reason that there's no plan" {
   input = """
     reserve 0 t
     tank 1 400 t holds 300 t VLSFO
@@ -672,14 +657,14 @@ test "a tank that can't be cleaned in time is the reason that there's no plan" w
     leg 2 days burns 200 t MGO
     port Rotterdam
     """
-  stderr = "refuel: no plan gets through leg 3 (toward Rotterdam) with its reserve of 0 t: "
-    + "there aren't enough empty tanks ready for MGO in time\n"
-  with_tool(() => {
-    expect run_command("-", input: input) == CommandResult { exit_code: 1, stderr }
-  })
+  expect refuel("-", input) == refusal(
+    "3 (toward Rotterdam)",
+    reserve: 0,
+    cause: "there aren't enough empty tanks ready for MGO in time",
+  )
 }
 
-test "a tank can't be given the same grade twice" with scenarios {
+test "a tank can't be given the same grade twice" {
   input = """
     reserve 100 t
     tank 1 400 t holds 300 t VLSFO
@@ -690,13 +675,10 @@ test "a tank can't be given the same grade twice" with scenarios {
     leg 1 day burns 100 t VLSFO
     port Vigo
     """
-  stderr = "refuel: line 5: tank '1' already takes 'mgo'\n"
-  with_tool(() => {
-    expect run_command("-", input: input) == CommandResult { exit_code: 2, stderr }
-  })
+  expect refuel("-", input) == mistake("line 5: tank '1' already takes 'mgo'")
 }
 
-test "each delivery is rounded up, and the whole report follows" with scenarios {
+test "each delivery is rounded up, and the whole report follows" {
   input = """
     reserve 150 t
     tank 1P  600 t holds 480 t VLSFO
@@ -759,12 +741,10 @@ test "each delivery is rounded up, and the whole report follows" with scenarios 
     MGO       60     100      95     65
 
     """
-  with_tool(() => {
-    expect run_command("- --round 50", input: input) == CommandResult { stdout }
-  })
+  expect refuel("- --round 50", input) == CommandResult { stdout }
 }
 
-test "rounding leaves a round delivery and a cleaning as they are" with scenarios {
+test "rounding leaves a round delivery and a cleaning as they are" {
   input = """
     reserve 50 t
     tank 1 600 t holds 250 t VLSFO
@@ -820,12 +800,10 @@ test "rounding leaves a round delivery and a cleaning as they are" with scenario
     MGO        0     150     114     36
 
     """
-  with_tool(() => {
-    expect run_command("- --round 25", input: input) == CommandResult { stdout }
-  })
+  expect refuel("- --round 25", input) == CommandResult { stdout }
 }
 
-test "the extra tons go into the tank with room, which may change the burn order" with scenarios {
+test "the extra tons go into the tank with room, which may change the burn order" {
   input = """
     reserve 100 t
     tank 1 300 t holds 300 t VLSFO
@@ -866,12 +844,10 @@ test "the extra tons go into the tank with room, which may change the burn order
     MG0        0       0       0      0
 
     """
-  with_tool(() => {
-    expect run_command("- --round 100", input: input) == CommandResult { stdout }
-  })
+  expect refuel("- --round 100", input) == CommandResult { stdout }
 }
 
-test "with nothing to buy, there's nothing to round" with scenarios {
+test "with nothing to buy, there's nothing to round" {
   input = """
     reserve 100 t
     tank 1 500 t holds 433 t VLSFO
@@ -901,41 +877,35 @@ test "with nothing to buy, there's nothing to round" with scenarios {
     VLSFO    433       0     157    276
 
     """
-  with_tool(() => {
-    expect run_command("- --round 50", input: input) == CommandResult { stdout }
-  })
+  expect refuel("- --round 50", input) == CommandResult { stdout }
 }
 
-test "with no plan, --round changes nothing" with scenarios {
-  with_tool(() => {
-    expect run_command("- --round 7", input: two_calls.replace("100 t", "49 t"))
-      == refusal("2 (toward Cruz)", "there aren't enough empty tanks to load the HFO in time")
-  })
+test "with no plan, --round changes nothing" {
+  expect refuel("- --round 7", two_calls.replace("100 t", "49 t")) == refusal(
+    "2 (toward Cruz)",
+    reserve: 10,
+    cause: "there aren't enough empty tanks to load the HFO in time",
+  )
 }
 
-test "rounding that adds only free fuel still says so" with scenarios {
-  with_tool(() => {
-    expect run_command("- --round 50", input: two_calls.replace("at 100.25", "at 0")).stdout
-      .contains("\nTotal cost 45,100.00. Rounding added 0.00 to the cheapest plan.\n\n")
-  })
+test "rounding that adds only free fuel still says so" {
+  expect refuel("- --round 50", two_calls.replace("at 100.25", "at 0")).stdout
+    .contains("\nTotal cost 45,100.00. Rounding added 0.00 to the cheapest plan.\n\n")
 }
 
-test "--round takes a whole number from 1 to 1000, as --help says" with scenarios {
-  (value, mistake) = each(
+test "--round takes a whole number from 1 to 1000, as --help says" {
+  (value, fault) = each(
     ("0", "must be 1 to 1000"),
     ("1001", "must be 1 to 1000"),
     ("-5", "must be 1 to 1000"),
     ("2.5", "has to be an integer"),
     ("ten", "has to be an integer"),
   )
-  with_tool(() => {
-    expect run_command("voyage.txt --round {value}")
-      == CommandResult { exit_code: 2, stderr: "refuel: --round {mistake} (see --help)\n" }
-    expect run_command("--help").stdout.contains("--round N   round each delivery up")
-  })
+  expect refuel("voyage.txt --round {value}") == mistake("--round {fault} (see --help)")
+  expect refuel("--help").stdout.contains("--round N   round each delivery up")
 }
 
-test "a delivery that can't be rounded safely is left alone, and pointed out" with scenarios {
+test "a delivery that can't be rounded safely is left alone, and pointed out" {
   input = """
     reserve 0 t
     tank A 200 t
@@ -975,30 +945,26 @@ test "a delivery that can't be rounded safely is left alone, and pointed out" wi
 
     """
   harm = "would overfill a tank or keep one from being empty in time."
-  with_tool(() => {
-    expect run_command("- --round 50", input: input) == CommandResult {
-      stdout,
-      stderr: "refuel: The 114 t of HFO at Alma (day 0) isn't rounded, since 150 t {harm}\n",
-    }
+  expect refuel("- --round 50", input) == CommandResult {
+    stdout,
+    stderr: "refuel: The 114 t of HFO at Alma (day 0) isn't rounded, since 150 t {harm}\n",
+  }
 
-    // Neither fits, so no tons are added, and the report is the one without the option.
-    expect run_command("- --round 201", input: input) == CommandResult {
-      stdout: run_command("-", input: input).stdout,
-      stderr: "refuel: The 114 t of HFO at Alma (day 0) isn't rounded, since 201 t {harm}\n"
-        + "refuel: The 130 t of HFO at Brava (day 2) isn't rounded, since 201 t {harm}\n",
-    }
-  })
+  // Neither fits, so no tons are added, and the report is the one without the option.
+  expect refuel("- --round 201", input) == CommandResult {
+    stdout: refuel("-", input).stdout,
+    stderr: "refuel: The 114 t of HFO at Alma (day 0) isn't rounded, since 201 t {harm}\n"
+      + "refuel: The 130 t of HFO at Brava (day 2) isn't rounded, since 201 t {harm}\n",
+  }
 }
 
-test "a delivery that's pointed out can't send commands to the terminal" with scenarios {
+test "a delivery that's pointed out can't send commands to the terminal" {
   input = two_calls.replace(each("HFO", "Alma"), "H\u{1b}[2J")
-  with_tool(() => {
-    stderr = run_command("- --round 1000", input: input).stderr
-    expect stderr.contains("isn't rounded") and not stderr.contains("\u{1b}")
-  })
+  stderr = refuel("- --round 1000", input).stderr
+  expect stderr.contains("isn't rounded") and not stderr.contains("\u{1b}")
 }
 
-test "heavy fuel isn't let into the diesel tank by commenting out the next one" with scenarios {
+test "heavy fuel isn't let into the diesel tank by commenting out the next one" {
   input = """
     reserve 0 t
     tank Diesel 200 t
@@ -1013,13 +979,11 @@ test "heavy fuel isn't let into the diesel tank by commenting out the next one" 
     leg 1 day burns 0 t MGO
     port B
     """
-  stderr = "refuel: line 5: this 'takes' has no tank, since its tank is commented out\n"
-  with_tool(() => {
-    expect run_command("-", input: input) == CommandResult { exit_code: 2, stderr }
-  })
+  expect refuel("-", input)
+    == mistake("line 5: this 'takes' has no tank, since its tank is commented out")
 }
 
-test "a commented-out tank may have several #s, and comments under it" with scenarios {
+test "a commented-out tank may have several #s, and comments under it" {
   input = """
     reserve 0 t
     tank Diesel 200 t
@@ -1035,13 +999,11 @@ test "a commented-out tank may have several #s, and comments under it" with scen
     leg 5 days burns 650 t HFO
     port Brest
     """
-  stderr = "refuel: line 8: this 'takes' has no tank, since its tank is commented out\n"
-  with_tool(() => {
-    expect run_command("-", input: input) == CommandResult { exit_code: 2, stderr }
-  })
+  expect refuel("-", input)
+    == mistake("line 8: this 'takes' has no tank, since its tank is commented out")
 }
 
-test "other comments may mention tanks, and a port's name may have a number" with scenarios {
+test "other comments may mention tanks, and a port's name may have a number" {
   input = """
     reserve 0 t
     tank Diesel 200 t
@@ -1088,12 +1050,10 @@ test "other comments may mention tanks, and a port's name may have a number" wit
     HFO        0     400     400      0
 
     """
-  with_tool(() => {
-    expect run_command("-", input: input) == CommandResult { stdout }
-  })
+  expect refuel("-", input) == CommandResult { stdout }
 }
 
-test "a leg isn't lost by running into its port's name with no space" with scenarios {
+test "a leg isn't lost by running into its port's name with no space" {
   input = """
     reserve 50 t
     tank A 900 t
@@ -1104,14 +1064,11 @@ test "a leg isn't lost by running into its port's name with no space" with scena
     leg 1 day burns 50 t F
     port Guam
     """
-  stderr =
-    "refuel: line 6: a port's name can't have '9 days', which looks like part of another line\n"
-  with_tool(() => {
-    expect run_command("-", input: input) == CommandResult { exit_code: 2, stderr }
-  })
+  expect refuel("-", input)
+    == mistake("line 6: a port's name can't have '9 days', which looks like part of another line")
 }
 
-test "an offer isn't lost in its port's name for having a capital" with scenarios {
+test "an offer isn't lost in its port's name for having a capital" {
   input = """
     # The prices are made up.
     reserve 150 t
@@ -1142,14 +1099,11 @@ test "an offer isn't lost in its port's name for having a capital" with scenario
 
     port Rotterdam
     """
-  stderr =
-    "refuel: line 14: a port's name can't have '5 days', which looks like part of another line\n"
-  with_tool(() => {
-    expect run_command("-", input: input) == CommandResult { exit_code: 2, stderr }
-  })
+  expect refuel("-", input)
+    == mistake("line 14: a port's name can't have '5 days', which looks like part of another line")
 }
 
-test "within a day, the older fuel is listed first" with scenarios {
+test "within a day, the older fuel is listed first" {
   input = """
     reserve 0 t
     tank A 100 t holds 30 t VLSFO test 1 day
@@ -1186,12 +1140,10 @@ test "within a day, the older fuel is listed first" with scenarios {
     MGO      100       0      80     20
 
     """
-  with_tool(() => {
-    expect run_command("-", input: input) == CommandResult { stdout }
-  })
+  expect refuel("-", input) == CommandResult { stdout }
 }
 
-test "within a day, the tank that's needed sooner is listed first" with scenarios {
+test "within a day, the tank that's needed sooner is listed first" {
   input = """
     reserve 0 t
     tank A 100 t holds 20 t VLSFO
@@ -1237,12 +1189,10 @@ test "within a day, the tank that's needed sooner is listed first" with scenario
     MGO        0       0       0      0
 
     """
-  with_tool(() => {
-    expect run_command("-", input: input) == CommandResult { stdout }
-  })
+  expect refuel("-", input) == CommandResult { stdout }
 }
 
-test "diesel that can't fit is refused, whatever heavy fuel is bought" with scenarios {
+test "diesel that can't fit is refused, whatever heavy fuel is bought" {
   input = """
     reserve 100 t
     tank F700 700 t holds 700 t VLSFO
@@ -1296,9 +1246,9 @@ test "diesel that can't fit is refused, whatever heavy fuel is bought" with scen
     leg 3 days burns 200 t MGO reserve 0 t
     port End
     """
-  stderr = "refuel: no plan gets through leg 13 (toward End) with its reserve of 0 t: "
-    + "there aren't enough empty tanks ready for MGO in time\n"
-  with_tool(() => {
-    expect run_command("-", input: input) == CommandResult { exit_code: 1, stderr }
-  })
+  expect refuel("-", input) == refusal(
+    "13 (toward End)",
+    reserve: 0,
+    cause: "there aren't enough empty tanks ready for MGO in time",
+  )
 }
