@@ -19,7 +19,7 @@ const two_calls = """
   """
 
 // Runs the command on a new machine, whose only file is `two_calls` as voyage.txt.
-fn refuel(arguments: Str, input: Str = "") -> CommandResult {
+pub fn refuel(arguments: Str, input: Str = "") -> CommandResult {
   var answer = CommandResult {}
   scenarios.run(main, autostart: false, files: [("voyage.txt", two_calls)], () => {
     answer = run_command(arguments, input: input)
@@ -29,7 +29,7 @@ fn refuel(arguments: Str, input: Str = "") -> CommandResult {
 }
 
 // The answer when there's no safe plan. `unburned` is a grade that no leg burns, with its line.
-fn refusal(leg: Str, reserve: Int, cause: Str, unburned: Str? = none) -> CommandResult {
+pub fn refusal(leg: Str, reserve: Int, cause: Str, unburned: Str? = none) -> CommandResult {
   var stderr = "refuel: no plan gets through leg {leg} with its reserve of {reserve} t: {cause}\n"
   if unburned is some(grade) {
     stderr += "refuel: No leg burns {grade}, so none is bought or used. Check its spelling.\n"
@@ -39,7 +39,7 @@ fn refusal(leg: Str, reserve: Int, cause: Str, unburned: Str? = none) -> Command
 }
 
 // The answer to a mistake in the command or the file.
-fn mistake(message: Str) -> CommandResult {
+pub fn mistake(message: Str) -> CommandResult {
   CommandResult { exit_code: 2, stderr: "refuel: {message}\n" }
 }
 
@@ -442,78 +442,6 @@ test "a takes line under a port is a mistake" {
   expect refuel("-", input) == mistake("line 7: 'takes' belongs straight under its tank")
 }
 
-test "a cleaning that pays is listed and billed, and its tank is burned first" {
-  input = """
-    reserve 100 t
-    tank 1P 500 t holds 200 t VLSFO
-      takes VLSFO
-    tank 2 400 t holds 300 t VLSFO
-      takes VLSFO
-      takes MGO after cleaning 3 days cost 12000
-    tank Diesel 200 t holds 200 t MGO
-      takes MGO
-    tank 1S 400 t holds 400 t VLSFO
-      takes VLSFO
-    port Piraeus
-    leg 5 days burns 500 t VLSFO
-    port Algeciras
-      sells VLSFO at 560 fee 3500 test 2 days
-    leg 1 day burns 100 t VLSFO
-    port Sines
-      sells MGO at 700 fee 2000 test 2 days
-    leg 6 days burns 600 t VLSFO
-    leg 2 days burns 200 t MGO reserve 0 t
-    port Brest
-      sells MGO at 900 fee 2000 test 0 days
-    leg 2 days burns 200 t MGO reserve 0 t
-    port Rotterdam
-    """
-  stdout = """
-    PURCHASES
-    Day  Port       Grade  Tons   Price       Fee        Cost  Test back  Tanks
-      5  Algeciras  VLSFO   400  560.00  3,500.00  227,500.00  day 7      1P: 400
-      6  Sines      MGO     200  700.00  2,000.00  142,000.00  day 8      2: 200
-
-    CLEANING
-    From  Ready  Tank  For       Cost
-       3      6  2     MGO  12,000.00
-
-    Total cost 381,500.00. No plan costs less.
-
-    TANK LEVELS (tons; * is waiting for its test)
-    Day  Port               1P          2          Diesel   1S
-                    size    500         400        200      400
-                    takes   VLSFO       VLSFO/MGO  MGO      VLSFO
-      0  Piraeus    arrive  200 VLSFO   300 VLSFO  200 MGO  400 VLSFO
-      5  Algeciras  arrive  -           -          200 MGO  400 VLSFO
-                    leave   400 VLSFO*  -          200 MGO  400 VLSFO
-      6  Sines      arrive  400 VLSFO*  -          200 MGO  300 VLSFO
-                    leave   400 VLSFO*  200 MGO*   200 MGO  300 VLSFO
-     14  Brest      arrive  100 VLSFO   200 MGO    -        -
-     16  Rotterdam  arrive  100 VLSFO   -          -        -
-
-    BURN ORDER
-    Leg  Toward     Grade  Reserve  Least usable  Day  Tank    Tons
-      1  Algeciras  VLSFO      100           400    0  2        300
-                                                    3  1P       200
-      2  Sines      VLSFO      100           300    5  1S       100
-      3  Brest      VLSFO      100           100    6  1S       300
-                                                    9  1P       300
-      4  Brest      MGO          0           200   12  Diesel   200
-      5  Rotterdam  MGO          0             0   14  2        200
-
-    BALANCE (tons)
-    Grade  Start  Bought  Burned  Final
-    VLSFO    900     400    1200    100
-    MGO      200     200     400      0
-
-    """
-  expect refuel("-", input) == CommandResult { stdout }
-
-  // Its deliveries are round already, so rounding adds no tons.
-  expect refuel("- --round 100", input) == CommandResult { stdout }
-}
-
 test "a cleaning that costs a cent more than it saves isn't done" {
   input = """
     reserve 0 t
@@ -676,72 +604,6 @@ test "a tank can't be given the same grade twice" {
     port Vigo
     """
   expect refuel("-", input) == mistake("line 5: tank '1' already takes 'mgo'")
-}
-
-test "each delivery is rounded up, and the whole report follows" {
-  input = """
-    reserve 150 t
-    tank 1P  600 t holds 480 t VLSFO
-    tank 1S  600 t holds 250 t VLSFO
-    tank 2   400 t
-    tank Aft 250 t holds 60 t MGO
-    port Singapore
-      sells VLSFO at 585 fee 4000 test 4 days
-      sells MGO   at 760 fee 2500 test 2 days
-    leg 5 days burns 260 t VLSFO
-    port Colombo
-      sells VLSFO at 540 fee 5000 test 5 days
-    leg 9 days burns 470 t VLSFO
-    port Jeddah
-      sells VLSFO at 660    fee 3000 test 3 days
-      sells MGO   at 905.50 fee 2000 test 2 days
-    leg 10 days burns 520 t VLSFO
-    port Algeciras
-      sells VLSFO at 560 fee 3500 test 3 days
-      sells MGO   at 790 fee 1500 test 2 days
-    leg 4 days burns 210 t VLSFO
-    leg 2 days burns  95 t MGO reserve 40 t  # The Channel and the North Sea
-    port Rotterdam
-    """
-  stdout = """
-    PURCHASES
-    Day  Port       Grade  Tons   Price       Fee        Cost  Test back  Tanks
-      5  Colombo    VLSFO   900  540.00  5,000.00  491,000.00  day 10     1S: 600, 2: 300
-     24  Algeciras  MGO     100  790.00  1,500.00   80,500.00  day 26     2: 100
-
-    Total cost 571,500.00. Rounding added 30,550.00 to the cheapest plan.
-
-    TANK LEVELS (tons; * is waiting for its test)
-    Day  Port               1P         1S          2           Aft
-                    size    600        600         400         250
-      0  Singapore  arrive  480 VLSFO  250 VLSFO   -           60 MGO
-      5  Colombo    arrive  470 VLSFO  -           -           60 MGO
-                    leave   470 VLSFO  600 VLSFO*  300 VLSFO*  60 MGO
-     14  Jeddah     arrive  208 VLSFO  600 VLSFO   92 VLSFO    60 MGO
-     24  Algeciras  arrive  -          380 VLSFO   -           60 MGO
-                    leave   -          380 VLSFO   100 MGO*    60 MGO
-     30  Rotterdam  arrive  -          170 VLSFO   65 MGO      -
-
-    BURN ORDER
-    Leg  Toward     Grade  Reserve  Least usable  Day  Tank  Tons
-      1  Colombo    VLSFO      150           470    0  1S     250
-                                                    4  1P      10
-      2  Jeddah     VLSFO      150           208    5  1P     262
-                                                   10  2      208
-      3  Algeciras  VLSFO      150           380   14  2       92
-                                                   15  1P     208
-                                                   19  1S     220
-      4  Rotterdam  VLSFO      150           170   24  1S     210
-      5  Rotterdam  MGO         40            65   28  Aft     60
-                                                   29  2       35
-
-    BALANCE (tons)
-    Grade  Start  Bought  Burned  Final
-    VLSFO    730     900    1460    170
-    MGO       60     100      95     65
-
-    """
-  expect refuel("- --round 50", input) == CommandResult { stdout }
 }
 
 test "rounding leaves a round delivery and a cleaning as they are" {
@@ -1068,41 +930,6 @@ test "a leg isn't lost by running into its port's name with no space" {
     == mistake("line 6: a port's name can't have '9 days', which looks like part of another line")
 }
 
-test "an offer isn't lost in its port's name for having a capital" {
-  input = """
-    # The prices are made up.
-    reserve 150 t
-
-    tank 1P  600 t holds 480 t VLSFO
-    tank 1S  600 t holds 250 t VLSFO
-    tank 2   400 t
-    tank Aft 250 t holds 60 t MGO
-
-    port Singapore
-      sells VLSFO at 585 fee 4000 test 4 days
-      sells MGO   at 760 fee 2500 test 2 days
-    leg 5 days burns 260 t VLSFO
-
-    port Colombo Sells VLSFO at 540 fee 5000 test 5 days
-    leg 9 days burns 470 t VLSFO
-
-    port Jeddah
-      sells VLSFO at 660    fee 3000 test 3 days
-      sells MGO   at 905.50 fee 2000 test 2 days
-    leg 10 days burns 520 t VLSFO
-
-    port Algeciras
-      sells VLSFO at 560 fee 3500 test 3 days
-      sells MGO   at 790 fee 1500 test 2 days
-    leg 4 days burns 210 t VLSFO
-    leg 2 days burns  95 t MGO reserve 40 t  # The Channel and the North Sea
-
-    port Rotterdam
-    """
-  expect refuel("-", input)
-    == mistake("line 14: a port's name can't have '5 days', which looks like part of another line")
-}
-
 test "within a day, the older fuel is listed first" {
   input = """
     reserve 0 t
@@ -1193,7 +1020,7 @@ test "within a day, the tank that's needed sooner is listed first" {
 }
 
 test "diesel that can't fit is refused, whatever heavy fuel is bought" {
-  input = """
+  var input = """
     reserve 100 t
     tank F700 700 t holds 700 t VLSFO
     takes VLSFO
@@ -1205,39 +1032,14 @@ test "diesel that can't fit is refused, whatever heavy fuel is bought" {
     takes MGO
     tank D2 100 t
     takes MGO
-    port P1
-    sells VLSFO at 537 fee 3000 test 3 days
-    leg 7 days burns 400 t VLSFO
-    port P2
-    sells VLSFO at 574 fee 3000 test 3 days
-    leg 7 days burns 400 t VLSFO
-    port P3
-    sells VLSFO at 511 fee 3000 test 3 days
-    leg 7 days burns 400 t VLSFO
-    port P4
-    sells VLSFO at 548 fee 3000 test 3 days
-    leg 7 days burns 400 t VLSFO
-    port P5
-    sells VLSFO at 585 fee 3000 test 3 days
-    leg 7 days burns 400 t VLSFO
-    port P6
-    sells VLSFO at 522 fee 3000 test 3 days
-    leg 7 days burns 400 t VLSFO
-    port P7
-    sells VLSFO at 559 fee 3000 test 3 days
-    leg 7 days burns 400 t VLSFO
-    port P8
-    sells VLSFO at 596 fee 3000 test 3 days
-    leg 7 days burns 400 t VLSFO
-    port P9
-    sells VLSFO at 533 fee 3000 test 3 days
-    leg 7 days burns 400 t VLSFO
-    port P10
-    sells VLSFO at 570 fee 3000 test 3 days
-    leg 7 days burns 400 t VLSFO
-    port P11
-    sells VLSFO at 507 fee 3000 test 3 days
-    leg 7 days burns 400 t VLSFO
+
+    """
+  for call in 1..=11 {
+    input += "port P{call}\nsells VLSFO at {500 + call * 37 % 100} fee 3000 test 3 days\n"
+    input += "leg 7 days burns 400 t VLSFO\n"
+  }
+
+  input += """
     port A
     sells MGO at 800 fee 2000 test 3 days
     leg 3 days burns 50 t MGO reserve 0 t
