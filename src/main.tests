@@ -1,11 +1,11 @@
-// These tests run the real main on a simulated machine.
+// Runs the real main on a simulated machine. The tests of each topic are in command/.
 import random
 import server/scenarios { CommandResult, run_command }
 
 with scenarios
 
 // The cheap fuel at Brava needs an empty tank, and two days for its test.
-const two_calls = """
+pub const two_calls = """
   reserve 10 t
   tank A 100 t holds 30 t HFO
   tank B 100 t
@@ -86,19 +86,6 @@ test "a voyage that needs nothing says so, and points out a grade that's never b
   )
   expect stdout.contains("\n  2  Cruz    HFO         10            30\n")
   expect stdout.ends_with("\nHF0        0       0       0      0\n")
-}
-
-test "a voyage with no safe plan exits with 1, and says where and why" {
-  expect refuel("-", two_calls.replace("test 1 day", "test 3 days")) == refusal(
-    "1 (toward Brava)",
-    reserve: 10,
-    cause: "the HFO aboard falls 10 t short before any more can be bought and tested",
-  )
-  expect refuel("-", two_calls.replace("100 t", "49 t")) == refusal(
-    "2 (toward Cruz)",
-    reserve: 10,
-    cause: "there aren't enough empty tanks to load the HFO in time",
-  )
 }
 
 test "a # in a grade doesn't let its fuel be burned before its test is back" {
@@ -408,25 +395,6 @@ test "each tank is only filled with the grades that it takes" {
   expect refuel("-", input) == CommandResult { stdout }
 }
 
-test "a grade that no tank takes is the reason that there's no plan" {
-  input = """
-    reserve 0 t
-    tank 1 400 t holds 300 t VLSFO
-      takes VLSFO
-    tank 2 400 t
-      takes VLSFO
-    port Lisbon
-    leg 3 days burns 300 t VLSFO
-    leg 1 day burns 0 t VLSFO
-    port Brest
-      sells MGO at 800 fee 2000 test 0 days
-    leg 2 days burns 200 t MGO
-    port Rotterdam
-    """
-  expect refuel("-", input)
-    == refusal("3 (toward Rotterdam)", reserve: 0, cause: "no tank takes MGO")
-}
-
 test "a takes line under a port is a mistake" {
   input = """
     reserve 100 t
@@ -567,29 +535,6 @@ test "a tank isn't cleaned for the grade that it last held" {
 
     """
   expect refuel("-", input) == CommandResult { stdout }
-}
-
-test "a tank that can't be cleaned in time is the reason that there's no plan" {
-  input = """
-    reserve 0 t
-    tank 1 400 t holds 300 t VLSFO
-      takes VLSFO
-      takes MGO after cleaning 2 days cost 8000
-    tank 2 400 t
-      takes VLSFO
-    port Lisbon
-    leg 3 days burns 300 t VLSFO
-    leg 1 day burns 0 t VLSFO
-    port Brest
-      sells MGO at 800 fee 2000 test 0 days
-    leg 2 days burns 200 t MGO
-    port Rotterdam
-    """
-  expect refuel("-", input) == refusal(
-    "3 (toward Rotterdam)",
-    reserve: 0,
-    cause: "there aren't enough empty tanks ready for MGO in time",
-  )
 }
 
 test "a tank can't be given the same grade twice" {
@@ -1017,40 +962,4 @@ test "within a day, the tank that's needed sooner is listed first" {
 
     """
   expect refuel("-", input) == CommandResult { stdout }
-}
-
-test "diesel that can't fit is refused, whatever heavy fuel is bought" {
-  var input = """
-    reserve 100 t
-    tank F700 700 t holds 700 t VLSFO
-    takes VLSFO
-    tank F800 800 t holds 800 t VLSFO
-    takes VLSFO
-    tank F900 900 t holds 900 t VLSFO
-    takes VLSFO
-    tank D1 100 t holds 100 t MGO
-    takes MGO
-    tank D2 100 t
-    takes MGO
-
-    """
-  for call in 1..=11 {
-    input += "port P{call}\nsells VLSFO at {500 + call * 37 % 100} fee 3000 test 3 days\n"
-    input += "leg 7 days burns 400 t VLSFO\n"
-  }
-
-  input += """
-    port A
-    sells MGO at 800 fee 2000 test 3 days
-    leg 3 days burns 50 t MGO reserve 0 t
-    port B
-    sells MGO at 800 fee 2000 test 0 days
-    leg 3 days burns 200 t MGO reserve 0 t
-    port End
-    """
-  expect refuel("-", input) == refusal(
-    "13 (toward End)",
-    reserve: 0,
-    cause: "there aren't enough empty tanks ready for MGO in time",
-  )
 }
