@@ -75,3 +75,44 @@ test "a voyage is planned from a file or from standard input" {
   expect refuel("voyage.txt") == CommandResult { stdout }
   expect refuel("-", two_calls) == CommandResult { stdout }
 }
+
+test "a file saved on Windows is planned, with two deliveries at one port" {
+  input = """
+    reserve 50 t
+    tank 1 300 t holds 150 t VLSFO
+    tank 2 200 t
+    tank 3 600 t
+    port Santos
+      sells VLSFO at 620 fee 2000 test 1 day
+      sells VLSFO at 540.50 fee 3000 test 5 days
+    leg 15 days burns 750 t VLSFO
+    port Durban
+    """
+  stdout = """
+    PURCHASES
+    Day  Port    Grade  Tons   Price       Fee        Cost  Test back  Tanks
+      0  Santos  VLSFO   150  620.00  2,000.00   95,000.00  day 1      2: 150
+      0  Santos  VLSFO   500  540.50  3,000.00  273,250.00  day 5      3: 500
+
+    Total cost 368,250.00. No plan costs less.
+
+    TANK LEVELS (tons; * is waiting for its test)
+    Day  Port            1          2           3
+                 size    300        200         600
+      0  Santos  arrive  150 VLSFO  -           -
+                 leave   150 VLSFO  150 VLSFO*  500 VLSFO*
+     15  Durban  arrive  -          -           50 VLSFO
+
+    BURN ORDER
+    Leg  Toward  Grade  Reserve  Least usable  Day  Tank  Tons
+      1  Durban  VLSFO       50            50    0  1      150
+                                                 3  2      150
+                                                 6  3      450
+
+    BALANCE (tons)
+    Grade  Start  Bought  Burned  Final
+    VLSFO    150     650     750     50
+
+    """
+  expect refuel("-", "\u{feff}" + input.replace("\n", "\r\n") + "\r\n") == CommandResult { stdout }
+}

@@ -92,3 +92,46 @@ test "within a day, the tank that's needed sooner is listed first" {
     """
   expect refuel("-", input) == CommandResult { stdout }
 }
+
+test "a tank that's needed sooner is burned as soon as its test is back" {
+  input = """
+    reserve 0 t
+    tank A 500 t holds 500 t VLSFO
+    tank B 200 t holds 50 t VLSFO test 1 day
+    port Alma
+    leg 3 days burns 300 t VLSFO
+    port Brest
+      sells VLSFO at 500 fee 1000 test 0 days
+    leg 4 days burns 400 t VLSFO
+    port Cadiz
+    """
+  stdout = """
+    PURCHASES
+    Day  Port   Grade  Tons   Price       Fee       Cost  Test back  Tanks
+      3  Brest  VLSFO   150  500.00  1,000.00  76,000.00  day 3      B: 150
+
+    Total cost 76,000.00. No plan costs less.
+
+    TANK LEVELS (tons; * is waiting for its test)
+    Day  Port           A          B
+                size    500        200
+      0  Alma   arrive  500 VLSFO  50 VLSFO*
+      3  Brest  arrive  250 VLSFO  -
+                leave   250 VLSFO  150 VLSFO
+      7  Cadiz  arrive  -          -
+
+    BURN ORDER
+    Leg  Toward  Grade  Reserve  Least usable  Day  Tank  Tons
+      1  Brest   VLSFO        0           250    0  A      150
+                                                 1  B       50
+                                                 2  A      100
+      2  Cadiz   VLSFO        0             0    3  A      250
+                                                 5  B      150
+
+    BALANCE (tons)
+    Grade  Start  Bought  Burned  Final
+    VLSFO    550     150     700      0
+
+    """
+  expect refuel("-", input) == CommandResult { stdout }
+}

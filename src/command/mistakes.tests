@@ -54,3 +54,14 @@ test "a leg isn't lost by running into its port's name with no space" {
   expect refuel("-", input)
     == mistake("line 6: a port's name can't have '9 days', which looks like part of another line")
 }
+
+test "a missing leg is reported before a quantity in the port's name" {
+  input = """
+    reserve 50 t
+    tank 1 600 t holds 400 t VLSFO
+    port Busan
+    port Kobeleg 3 days burns 150 t VLSFO
+    port Guam
+    """
+  expect refuel("-", input) == mistake("line 4: two ports need a leg between them")
+}

@@ -94,3 +94,47 @@ test "diesel that can't fit is refused, whatever heavy fuel is bought" {
     cause: "there aren't enough empty tanks ready for MGO in time",
   )
 }
+
+test "a tank that's never empty can't be topped up" {
+  input = """
+    reserve 50 t
+    tank 1 600 t holds 400 t VLSFO
+    port Busan
+    leg 3 days burns 150 t VLSFO
+    port Kobe
+      sells VLSFO at 600 fee 3000 test 1 day
+    leg 6 days burns 300 t VLSFO
+    port Guam
+    """
+  expect refuel("-", input) == refusal(
+    "2 (toward Guam)",
+    reserve: 50,
+    cause: "there aren't enough empty tanks to load the VLSFO in time",
+  )
+}
+
+test "if two grades in their own tanks both lack room, the earlier leg is named" {
+  input = """
+    reserve 0 t
+    tank Main 500 t holds 300 t VLSFO
+      takes VLSFO
+    tank Diesel 200 t holds 200 t MGO
+      takes MGO
+    port Oslo
+    leg 1 day burns 100 t MGO
+    port Bergen
+      sells MGO at 800 fee 2000 test 0 days
+    leg 2 days burns 200 t MGO
+    port Leith
+    leg 2 days burns 200 t VLSFO
+    port Brest
+      sells VLSFO at 550 fee 3000 test 0 days
+    leg 4 days burns 400 t VLSFO
+    port Lisbon
+    """
+  expect refuel("-", input) == refusal(
+    "2 (toward Leith)",
+    reserve: 0,
+    cause: "there aren't enough empty tanks ready for MGO in time",
+  )
+}

@@ -165,6 +165,8 @@ test "rounding that adds only free fuel still says so" {
     .contains("\nTotal cost 45,100.00. Rounding added 0.00 to the cheapest plan.\n\n")
 }
 
+const harm = "would overfill a tank or keep one from being empty in time."
+
 test "a delivery that can't be rounded safely is left alone, and pointed out" {
   input = """
     reserve 0 t
@@ -204,7 +206,6 @@ test "a delivery that can't be rounded safely is left alone, and pointed out" {
     HFO        0     264     244     20
 
     """
-  harm = "would overfill a tank or keep one from being empty in time."
   expect refuel("- --round 50", input) == CommandResult {
     stdout,
     stderr: "refuel: The 114 t of HFO at Alma (day 0) isn't rounded, since 150 t {harm}\n",
@@ -222,4 +223,104 @@ test "a delivery that's pointed out can't send commands to the terminal" {
   input = two_calls.replace(each("HFO", "Alma"), "H\u{1b}[2J")
   stderr = refuel("- --round 1000", input).stderr
   expect stderr.contains("isn't rounded") and not stderr.contains("\u{1b}")
+}
+
+test "a delivery that would hold up a cleaning is left alone, and the next is rounded" {
+  input = """
+    reserve 0 t
+    tank 1 300 t holds 0 t VLSFO
+      takes VLSFO
+      takes MGO after cleaning 2 days cost 6000
+    tank 2 100 t holds 100 t VLSFO test 2 days
+      takes VLSFO
+    port Malta
+      sells VLSFO at 560 fee 3000 test 0 days
+    leg 2 days burns 120 t VLSFO
+    leg 2 days burns 100 t VLSFO
+    port Sines
+      sells MGO at 700 fee 2000 test 0 days
+    leg 2 days burns 80 t MGO
+    port Brest
+    """
+  stdout = """
+    PURCHASES
+    Day  Port   Grade  Tons   Price       Fee       Cost  Test back  Tanks
+      0  Malta  VLSFO   120  560.00  3,000.00  70,200.00  day 0      1: 120
+      4  Sines  MGO     100  700.00  2,000.00  72,000.00  day 4      1: 100
+
+    CLEANING
+    From  Ready  Tank  For      Cost
+       2      4  1     MGO  6,000.00
+
+    Total cost 148,200.00. Rounding added 14,000.00 to the cheapest plan.
+
+    TANK LEVELS (tons; * is waiting for its test)
+    Day  Port           1          2
+                size    300        100
+                takes   VLSFO/MGO  VLSFO
+      0  Malta  arrive  -          100 VLSFO*
+                leave   120 VLSFO  100 VLSFO*
+      4  Sines  arrive  -          -
+                leave   100 MGO    -
+      6  Brest  arrive  20 MGO     -
+
+    BURN ORDER
+    Leg  Toward  Grade  Reserve  Least usable  Day  Tank  Tons
+      1  Sines   VLSFO        0             0    0  1      120
+      2  Sines   VLSFO        0             0    2  2      100
+      3  Brest   MGO          0            20    4  1       80
+
+    BALANCE (tons)
+    Grade  Start  Bought  Burned  Final
+    VLSFO    100     120     220      0
+    MGO        0     100      80     20
+
+    """
+  stderr = "refuel: The 120 t of VLSFO at Malta (day 0) isn't rounded, since 150 t {harm}\n"
+  expect refuel("- --round 50", input) == CommandResult { stdout, stderr }
+}
+
+test "a delivery that would overfill its tank is left alone, and another grade's is rounded" {
+  input = """
+    reserve 0 t
+    tank Main 440 t
+      takes VLSFO
+    tank Diesel 200 t
+      takes MGO
+    port Busan
+      sells VLSFO at 600 fee 3000 test 0 days
+      sells MGO at 790.25 fee 1500 test 2 days
+    leg 6 days burns 420 t VLSFO
+    leg 1 day burns 70 t MGO
+    port Kobe
+    """
+  stdout = """
+    PURCHASES
+    Day  Port   Grade  Tons   Price       Fee        Cost  Test back  Tanks
+      0  Busan  VLSFO   420  600.00  3,000.00  255,000.00  day 0      Main: 420
+      0  Busan  MGO     100  790.25  1,500.00   80,525.00  day 2      Diesel: 100
+
+    Total cost 335,525.00. Rounding added 23,707.50 to the cheapest plan.
+
+    TANK LEVELS (tons; * is waiting for its test)
+    Day  Port           Main       Diesel
+                size    440        200
+                takes   VLSFO      MGO
+      0  Busan  arrive  -          -
+                leave   420 VLSFO  100 MGO*
+      7  Kobe   arrive  -          30 MGO
+
+    BURN ORDER
+    Leg  Toward  Grade  Reserve  Least usable  Day  Tank    Tons
+      1  Kobe    VLSFO        0             0    0  Main     420
+      2  Kobe    MGO          0            30    6  Diesel    70
+
+    BALANCE (tons)
+    Grade  Start  Bought  Burned  Final
+    VLSFO      0     420     420      0
+    MGO        0     100      70     30
+
+    """
+  stderr = "refuel: The 420 t of VLSFO at Busan (day 0) isn't rounded, since 450 t {harm}\n"
+  expect refuel("- --round 50", input) == CommandResult { stdout, stderr }
 }

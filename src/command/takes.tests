@@ -186,3 +186,62 @@ test "a tank isn't cleaned for the grade that it last held" {
     """
   expect refuel("-", input) == CommandResult { stdout }
 }
+
+test "a tank is cleaned at each change of grade, even if that takes no time" {
+  input = """
+    reserve 0 t
+    tank 1 300 t holds 100 t VLSFO
+      takes VLSFO after cleaning 0 days cost 500
+      takes MGO after cleaning 2 days cost 8000
+    tank 2 200 t holds 200 t VLSFO
+      takes VLSFO
+    port Malta
+    leg 3 days burns 300 t VLSFO
+    port Sines
+      sells MGO at 700 fee 2000 test 0 days
+    leg 3 days burns 300 t MGO
+    port Hamburg
+      sells VLSFO at 520 fee 3000 test 0 days
+    leg 5 days burns 500 t VLSFO
+    port Lisbon
+    """
+  stdout = """
+    PURCHASES
+    Day  Port     Grade  Tons   Price       Fee        Cost  Test back  Tanks
+      3  Sines    MGO     300  700.00  2,000.00  212,000.00  day 3      1: 300
+      6  Hamburg  VLSFO   500  520.00  3,000.00  263,000.00  day 6      1: 300, 2: 200
+
+    CLEANING
+    From  Ready  Tank  For        Cost
+       1      3  1     MGO    8,000.00
+       6      6  1     VLSFO    500.00
+
+    Total cost 483,500.00. No plan costs less.
+
+    TANK LEVELS (tons; * is waiting for its test)
+    Day  Port             1          2
+                  size    300        200
+                  takes   VLSFO/MGO  VLSFO
+      0  Malta    arrive  100 VLSFO  200 VLSFO
+      3  Sines    arrive  -          -
+                  leave   300 MGO    -
+      6  Hamburg  arrive  -          -
+                  leave   300 VLSFO  200 VLSFO
+     11  Lisbon   arrive  -          -
+
+    BURN ORDER
+    Leg  Toward   Grade  Reserve  Least usable  Day  Tank  Tons
+      1  Sines    VLSFO        0             0    0  1      100
+                                                  1  2      200
+      2  Hamburg  MGO          0             0    3  1      300
+      3  Lisbon   VLSFO        0             0    6  2      200
+                                                  8  1      300
+
+    BALANCE (tons)
+    Grade  Start  Bought  Burned  Final
+    VLSFO    300     500     800      0
+    MGO        0     300     300      0
+
+    """
+  expect refuel("-", input) == CommandResult { stdout }
+}
