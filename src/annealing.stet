@@ -1,20 +1,15 @@
 // Simulated annealing over layouts, for voyages that are too large for the exact search to finish.
 // It can change any part of the voyage, while the exact search mostly revisits the end.
 import random { Rng }
-import ./layout { Layout, Lot }
+import ./layout { Layout }
+import ./pricing { Share, share_of }
 import ./problem { Problem, Solution }
-import ./quantities { buy }
 
 // Temperatures, as shares of the cost of a typical tankful. A walk that has no plan to start from
 // begins hotter, since it may have to give up whole tankfuls on its way to one.
 const hot = 1.0
 const warm = 0.01
 const cold = 0.0003
-
-// One grade's part of a layout. `cents` includes the fees, and `cleaning_cents` is on top of that.
-type Share { lots: List<Lot>, cleaning_cents: Int, cents: Int, shortfall: Int }
-
-fn Share.total(self) -> Int { @cents + @cleaning_cents }
 
 // `shares` has an item for each grade of `layout`.
 type Walk { layout: Layout, shares: List<Share>, work: Int = 0 }
@@ -29,7 +24,7 @@ pub fn anneal(problem: Problem, edit best: Solution?, edit rng: Rng, work: Int) 
   while walk.work < work {
     layout = neighbor(problem, walk.layout, edit rng)
     shares = walk.shares_of(problem, layout) else continue
-    cents = shares.sum(share => share.total())
+    cents = shares.sum(share => share.cents())
     if shares.all(share => share.shortfall == 0)
         and not (best is some(known) and known.cents <= cents) {
       best = Solution { layout, cents }
@@ -49,17 +44,9 @@ fn Walk.shares_of(edit self, problem: Problem, layout: Layout) -> List<Share>? {
   var shares = List<Share>()
   for grade, demand in problem.demands {
     @work += layout.size()
-    lots = layout.lots(problem.voyage, grade)
-    cleaning_cents = layout.cleaning_cents(problem.voyage, grade)
-    if @shares.get(grade) is some(known) and known.lots == lots {
-      shares.push(Share { ..known, cleaning_cents })
-      continue
-    }
-
-    quantities = try buy(problem.voyage, demand, lots, demand.last_day())
-    @work += quantities.work()
-    cents = quantities.cents + quantities.fees(problem.voyage)
-    shares.push(Share { lots, cleaning_cents, cents, shortfall: quantities.shortfall })
+    share = try share_of(problem.voyage, demand, layout, @shares.get(grade))
+    @work += share.work
+    shares.push(share)
   }
 
   shares
@@ -86,7 +73,7 @@ fn Scale.new(problem: Problem) -> Scale {
 fn Scale.energy(self, shares: [Share]) -> F64 {
   var energy = 0.0
   for share in shares {
-    energy += F64(share.total())
+    energy += F64(share.cents())
     if share.shortfall > 0 { energy += 2.0 * (@fee + @ton * F64(share.shortfall)) }
   }
 

@@ -2,8 +2,8 @@
 // test, and burn in the usual order. It takes no search, so it gives a long voyage a plan to start
 // from, where the searches may find none of their own.
 import ./layout { Layout }
+import ./pricing { shares_of_safe }
 import ./problem { Problem, Solution }
-import ./quantities { buy }
 import ./schedule { Stock, burn_order, no_deadline }
 import ./voyage { Tank, Voyage }
 
@@ -17,24 +17,16 @@ const work_per_cubed_lot = 16
 // The plain way's tanks and offers, with the cheapest quantities, so it costs no more than filling
 // them to the brim. Returns none if it isn't safe, or if `work` is too little to price it.
 pub fn plain_solution(problem: Problem, work: Int) -> Solution? {
-  voyage = problem.voyage
   layout = try plain_layout(problem)
-  lots = problem.demands.map(demand => layout.lots(voyage, demand.grade))
+  if not is_worth_pricing(problem, layout, work) { return none }
+  Solution { layout, cents: shares_of_safe(problem, layout).sum(share => share.cents()) }
+}
+
+fn is_worth_pricing(problem: Problem, layout: Layout, work: Int) -> Bool {
   deliveries = problem.useful_offers.count(offer => layout.uses(offer))
-  if deliveries > deliveries_always_priced
-      and lots.sum(each => each.size.pow(3)) > work / work_per_cubed_lot {
-    return none
-  }
-
-  var cents = 0
-  for grade, demand in problem.demands {
-    quantities = buy(voyage, demand, lots[grade], demand.last_day())
-      else panic("the plain way only fills empty tanks")
-    if quantities.shortfall > 0 { panic("the plain way has kept the reserve") }
-    cents += quantities.cents + quantities.fees(voyage)
-  }
-
-  Solution { layout, cents }
+  if deliveries <= deliveries_always_priced { return true }
+  cubed_lots = problem.demands.sum(demand => layout.lots(problem.voyage, demand.grade).size.pow(3))
+  cubed_lots <= work / work_per_cubed_lot
 }
 
 // Returns none if the plain way misses the reserve.
@@ -74,8 +66,9 @@ pub fn plain_layout(problem: Problem) -> Layout? {
   layout
 }
 
-// Each tank is kept for one grade that has to be bought, and that it takes with no cleaning. That's
-// the one that it starts with, or else the one that's needed most.
+// Each tank is kept for one grade that has to be bought, and that it takes with no cleaning, so the
+// plain way never pays for one. That's the grade that it starts with, or else the one that's needed
+// most.
 fn grade_for(problem: Problem, tank: Tank) -> Size? {
   held = tank.fuel?.grade
   fitting = problem.demands.filter(

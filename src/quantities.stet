@@ -10,16 +10,18 @@ import ./layout { Lot }
 import ./network { Network, Shipment, source }
 import ./voyage { Voyage }
 
-// `cents` leaves out the fees. `shortfall` is 0 if the reserve is kept, and otherwise grows with
-// how badly it's missed.
+// `shortfall` is 0 if the reserve is kept, and otherwise grows with how badly it's missed.
 pub type Quantities {
-  pub readonly cents: Int = 0,
+  pub readonly fuel_cents: Int = 0,
   pub readonly shortfall: Int = 0,
   bought: Int = 0,
   network: Network = Network(),
   purchases: List<Purchase> = [],
   last_test: TestDay? = none,
 }
+
+// All the tons that are bought from one offer.
+pub data Supply { offer: Size, tons: Int }
 
 // The flow on `arc` is the quantity that one lot takes from `offer`.
 type Purchase { offer: Size, arc: Size }
@@ -141,13 +143,13 @@ fn Quantities.buy_up_to(edit self, total: Int, target: Size) {
 
 // Goes on buying, up to `total` tons, and returns the cost of each amount on the way.
 pub fn Quantities.buy_more(edit self, total: Int) -> Curve {
-  var pieces: List<Piece> = [Piece { from: @bought, to: @bought, cents: @cents, slope: 0 }]
+  var pieces: List<Piece> = [Piece { from: @bought, to: @bought, cents: @fuel_cents, slope: 0 }]
   while @bought < total and @last_test is some(test_day) {
     shipment = @network.send(test_day.node, total - @bought) else break
     pieces.push(Piece {
       from: @bought,
       to: @bought + shipment.tons,
-      cents: @cents,
+      cents: @fuel_cents,
       slope: shipment.price,
     })
 
@@ -159,18 +161,22 @@ pub fn Quantities.buy_more(edit self, total: Int) -> Curve {
 
 fn Quantities.pay_for(edit self, shipment: Shipment) {
   @bought += shipment.tons
-  @cents += shipment.tons * shipment.price
+  @fuel_cents += shipment.tons * shipment.price
 }
 
-pub fn Quantities.tons_from(self, offer: Size) -> Int {
-  @purchases.sum(purchase => if purchase.offer == offer { @network.flow(purchase.arc) } else { 0 })
-}
+// Each offer that supplies anything is listed once, since an offer's lots are next to each other.
+pub fn Quantities.supplies(self) -> List<Supply> {
+  var supplies = List<Supply>()
+  for purchase in @purchases {
+    tons = @network.flow(purchase.arc)
+    if edit supplies.last() is some(last) and last.offer == purchase.offer {
+      last.tons += tons
+    } else if tons > 0 {
+      supplies.push(Supply { offer: purchase.offer, tons })
+    }
+  }
 
-// One fee is due for each offer that supplies anything. An offer's lots are next to each other.
-pub fn Quantities.fees(self, voyage: Voyage) -> Int {
-  var offers = @purchases.filter(each => @network.flow(each.arc) > 0).map(each => each.offer)
-  offers.dedup()
-  offers.sum(offer => voyage.offers[offer].fee.units)
+  supplies
 }
 
 pub fn Quantities.work(self) -> Int { @network.work }

@@ -6,7 +6,9 @@ fn tons_for(lines: Str, cells: [(Size, Size)]) -> (List<Int>, Int)? {
   demand = Demand(voyage, 0)
   lots = layout_of(voyage, cells).lots(voyage, 0)
   quantities = try buy(voyage, demand, lots, demand.last_day())
-  (List.filled_by(voyage.offers.size, offer => quantities.tons_from(offer)), quantities.shortfall)
+  var tons = List.filled(voyage.offers.size, 0)
+  for supply in quantities.supplies() { tons[supply.offer] = supply.tons }
+  (tons, quantities.shortfall)
 }
 
 const dear_then_cheap = """

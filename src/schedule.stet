@@ -1,8 +1,8 @@
 // Turns a layout into orders: how much goes into each tank, and which tank to burn on each day.
-import ./demand { Demand }
 import ./layout { Layout }
 import ./plan { Fill, Order, Plan, has_same_fills }
-import ./quantities { buy }
+import ./pricing { shares_of_safe }
+import ./problem { Problem }
 import ./voyage { Fuel, SeaDay, Tons, Voyage }
 
 // A day after every voyage, for a tank that's never needed again.
@@ -29,11 +29,8 @@ pub fn plan_for(voyage: Voyage, layout: Layout) -> Plan {
 
 fn tons_by_offer(voyage: Voyage, layout: Layout) -> List<Int> {
   var tons = List.filled(voyage.offers.size, 0)
-  for grade in 0..voyage.grades.size {
-    demand = Demand(voyage, grade)
-    quantities = buy(voyage, demand, layout.lots(voyage, grade), demand.last_day())
-      else panic("the layout has been priced before")
-    for offer in 0..tons.size { tons[offer] += quantities.tons_from(offer) }
+  for share in shares_of_safe(Problem(voyage), layout) {
+    for supply in share.supplies { tons[supply.offer] = supply.tons }
   }
 
   tons
