@@ -3,7 +3,7 @@
 import random { Rng }
 import ./layout { Layout }
 import ./pricing { Share, share_of }
-import ./problem { Problem, Solution }
+import ./problem { Problem, Solution, keep_if_cheaper }
 
 // Temperatures, as shares of the cost of a typical tankful. A walk that has no plan to start from
 // begins hotter, since it may have to give up whole tankfuls on its way to one.
@@ -24,10 +24,8 @@ pub fn anneal(problem: Problem, edit best: Solution?, edit rng: Rng, work: Int) 
   while walk.work < work {
     layout = neighbor(problem, walk.layout, edit rng)
     shares = walk.shares_of(problem, layout) else continue
-    cents = shares.sum(share => share.cents())
-    if shares.all(share => share.shortfall == 0)
-        and not (best is some(known) and known.cents <= cents) {
-      best = Solution { layout, cents }
+    if shares.all(share => share.shortfall == 0) {
+      keep_if_cheaper(edit best, layout, shares.sum(share => share.cents()))
     }
 
     temperature = scale.tankful * heat * (cold / heat).pow(F64(walk.work) / F64(work))
@@ -52,8 +50,8 @@ fn Walk.shares_of(edit self, problem: Problem, layout: Layout) -> List<Share>? {
   shares
 }
 
-// The dearest ton and fee, and a typical tankful, in cents. The fee includes the dearest cleaning.
-type Scale { ton: F64, fee: F64, tankful: F64 }
+// In cents, the dearest ton, the dearest fee plus the dearest cleaning, and a typical tankful.
+type Scale { ton: F64, fee_and_cleaning: F64, tankful: F64 }
 
 fn Scale.new(problem: Problem) -> Scale {
   var ton = 1.0, fee = 0.0
@@ -65,8 +63,9 @@ fn Scale.new(problem: Problem) -> Scale {
 
   tanks = problem.voyage.tanks
   cleanings = tanks.flat_map(tank => tank.intakes.filter_map(intake => intake.cleaning))
-  fee += F64(cleanings.map(cleaning => cleaning.cost.units).max() else 0)
-  Scale { ton, fee, tankful: fee + ton * F64(tanks.sum(tank => tank.capacity)) / F64(tanks.size) }
+  fee_and_cleaning = fee + F64(cleanings.map(cleaning => cleaning.cost.units).max() else 0)
+  tankful = fee_and_cleaning + ton * F64(tanks.sum(tank => tank.capacity)) / F64(tanks.size)
+  Scale { ton, fee_and_cleaning, tankful }
 }
 
 // The walk may pass through layouts that miss the reserve, but that costs more than buying would.
@@ -74,7 +73,9 @@ fn Scale.energy(self, shares: [Share]) -> F64 {
   var energy = 0.0
   for share in shares {
     energy += F64(share.cents())
-    if share.shortfall > 0 { energy += 2.0 * (@fee + @ton * F64(share.shortfall)) }
+    if share.shortfall > 0 {
+      energy += 2.0 * (@fee_and_cleaning + @ton * F64(share.shortfall))
+    }
   }
 
   energy

@@ -3,14 +3,20 @@
 // nothing cheaper exists.
 import ./layout { Layout, Lot }
 import ./outlooks { Dirty, Outlooks }
-import ./problem { Problem, Solution }
+import ./problem { Problem, Solution, is_cheaper }
 import ./quantities { buy }
 import ./voyage { Tank, Voyage }
 
 // The offers before `offer` are decided. If `tank` isn't none, `offer` will be bought, and the
-// tanks before that one are decided. For each grade, `fees` has those that are already due, with
-// the cleanings, and `floors` has the least that the grade can cost in all.
-type Branch { layout: Layout, offer: Size, tank: Size?, fees: List<Int>, floors: List<Int> }
+// tanks before that one are decided. For each grade, `fees_and_cleanings` has the cents that are
+// already due for those, and `floors` has the least that the grade can cost in all.
+type Branch {
+  layout: Layout,
+  offer: Size,
+  tank: Size?,
+  fees_and_cleanings: List<Int>,
+  floors: List<Int>,
+}
 
 // `branches` are those still to be explored, with the next one last.
 pub type ExactSearch { outlooks: Outlooks, branches: List<Branch>, work: Int = 0 }
@@ -21,7 +27,7 @@ pub fn ExactSearch.new(problem: Problem) -> ExactSearch {
     layout: Layout(problem.voyage),
     offer: 0,
     tank: none,
-    fees: List.filled(grade_count, 0),
+    fees_and_cleanings: List.filled(grade_count, 0),
     floors: List.filled(grade_count, 0),
   }
 
@@ -52,7 +58,7 @@ pub fn ExactSearch.run(edit self, problem: Problem, edit best: Solution?, more_w
   @work = 0
   while @work < more_work {
     branch = @branches.pop() else return
-    if best is some(known) and branch.floor() >= known.cents { continue }
+    if not is_cheaper(branch.floor(), best) { continue }
     if branch.offer == problem.voyage.offers.size {
       best = Solution { layout: branch.layout, cents: branch.floor() }
       continue
@@ -80,7 +86,7 @@ fn ExactSearch.with_offer(edit self, problem: Problem, branch: Branch) -> Branch
   if not problem.useful_offers.has(branch.offer) { return none }
   offer = problem.voyage.offers[branch.offer]
   var next = Branch { ..branch, tank: try next_tank(problem.voyage, branch, 0) }
-  next.fees[offer.grade] += offer.fee.units
+  next.fees_and_cleanings[offer.grade] += offer.fee.units
   @repriced(problem, next, offer.grade)
 }
 
@@ -100,7 +106,7 @@ fn ExactSearch.with_tank(edit self, problem: Problem, branch: Branch, tank: Size
   next.layout.set(branch.offer, tank, true)
   if branch.layout.cleaning_for(problem.voyage, branch.offer, tank) is some(cleaning) {
     bought = problem.voyage.offers[branch.offer].grade
-    next.fees[bought] += cleaning.cost.units
+    next.fees_and_cleanings[bought] += cleaning.cost.units
     next = try @repriced(problem, next, bought)
   }
 
@@ -222,7 +228,7 @@ fn ExactSearch.repriced(edit self, problem: Problem, take branch: Branch, grade:
   @work += quantities.work()
   if quantities.shortfall > 0 { return none }
   dirty = dirty_tanks(problem.voyage, branch, grade)
-  floor = branch.fees[grade] + try @outlooks.least(problem, grade, next_offer, so_far, dirty)
-  branch.floors[grade] = max(branch.floors[grade], floor)
+  rest = try @outlooks.least(problem, grade, next_offer, so_far, dirty)
+  branch.floors[grade] = max(branch.floors[grade], branch.fees_and_cleanings[grade] + rest)
   branch
 }

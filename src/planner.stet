@@ -8,7 +8,7 @@ import ./layout { Layout }
 import ./logbook { Logbook, sail }
 import ./obstacle { Obstacle, find_obstacle }
 import ./plain_way { plain_solution }
-import ./problem { Problem, Solution }
+import ./problem { Problem, Solution, keep_if_cheaper }
 import ./rounding {
   Step, cents_added, is_rounding_of, only_the_extra_tons_are_billed, round_deliveries,
 }
@@ -119,7 +119,7 @@ fn search_groups(voyage: Voyage, work: Int) -> List<Search> {
 // done better.
 fn Search.take_turn(edit self, turn: Int, work: Int) {
   if turn == 2 and plain_solution(@problem, work) is some(plain) {
-    if not (@best is some(known) and known.cents <= plain.cents) { @best = plain }
+    keep_if_cheaper(edit @best, plain.layout, plain.cents)
   }
 
   share = work >> (turn_count + 2 - turn)

@@ -10,8 +10,17 @@ pub type Problem {
   pub readonly useful_offers: List<Size>,
 }
 
-// A layout that keeps every rule, and what it costs.
+// A layout that keeps every rule, and what its fuel, fees and cleanings cost.
 pub data Solution { layout: Layout, cents: Int }
+
+// A tie goes to the solution that was found first.
+pub fn is_cheaper(cents: Int, best: read Solution?) -> Bool {
+  if best is some(known) { cents < known.cents } else { true }
+}
+
+pub fn keep_if_cheaper(edit best: Solution?, layout: Layout, cents: Int) {
+  if is_cheaper(cents, best) { best = Solution { layout, cents } }
+}
 
 pub fn Problem.new(voyage: Voyage) -> Problem {
   demands = List.filled_by(voyage.grades.size, grade => Demand(voyage, grade))
