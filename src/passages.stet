@@ -1,7 +1,8 @@
 // Sums up each leg of a logbook: which tanks it burns, and how near it comes to the reserve.
 import ./logbook { Logbook }
 import ./plan { order_for, usable_after }
-import ./schedule { Stock, next_needed }
+import ./schedule { next_needed }
+import ./stocks { Stock }
 import ./voyage { Leg, is_leg_at }
 
 // The engine changes to `tank` on `day`, and burns `tons` from it.

@@ -4,7 +4,7 @@
 import ./layout { Layout }
 import ./pricing { shares_of_safe }
 import ./problem { Problem, Solution }
-import ./schedule { Stock, burn_order, no_deadline }
+import ./stocks { burn_day, starting_stocks }
 import ./voyage { Tank, Voyage }
 
 // The owner relies on the plain way for up to 100 ports, so that many are priced at any effort.
@@ -34,11 +34,7 @@ pub fn plain_layout(problem: Problem) -> Layout? {
   voyage = problem.voyage
   kept_for = voyage.tanks.map(tank => grade_for(problem, tank))
   grades = Set.of(kept_for.filter_map(grade => grade))
-  var layout = Layout(voyage), stocks = List<Stock>()
-  for number, tank in voyage.tanks {
-    stocks.push(Stock { tank: number, tons: tank.tons, fuel: tank.fuel, empty_by: no_deadline })
-  }
-
+  var layout = Layout(voyage), stocks = starting_stocks(voyage)
   for day, needs in voyage.sea_days() {
     for grade in grades {
       empty = stocks.filter(stock => stock.tons == 0 and kept_for[stock.tank] == grade)
@@ -53,14 +49,9 @@ pub fn plain_layout(problem: Problem) -> Layout? {
       }
     }
 
-    usable = burn_order(stocks, day, needs.grade)
-    if usable.sum(tank => stocks[tank].tons) < needs.tons + needs.reserve { return none }
-    var left = needs.tons
-    for tank in usable {
-      tons = min(left, stocks[tank].tons)
-      stocks[tank].tons -= tons
-      left -= tons
-    }
+    usable = stocks.sum(stock => if stock.is_usable(day, needs.grade) { stock.tons } else { 0 })
+    if usable < needs.tons + needs.reserve { return none }
+    _ = burn_day(edit stocks, day, needs)
   }
 
   layout

@@ -3,20 +3,8 @@ import ./layout { Layout }
 import ./plan { Fill, Order, Plan, has_same_fills }
 import ./pricing { shares_of_safe }
 import ./problem { Problem }
-import ./voyage { Fuel, SeaDay, Tons, Voyage }
-
-// A day after every voyage, for a tank that's never needed again.
-pub const no_deadline = Int.max_value()
-
-// The fuel in a tank, and the day when that tank is next cleaned or filled.
-pub data Stock { tank: Size, tons: Tons, fuel: Fuel?, empty_by: Int }
-
-// The usual order, in which the least goes first. Burning the tank that's needed soonest empties
-// every tank in time, if any order does. After that the older fuel goes first, and then the lower
-// tank, so that the engine stays on one until it's dry.
-pub fn Stock.turn(self) -> (Int, Int, Int, Int) {
-  (@empty_by, @fuel?.tested_on else 0, @tons, @tank)
-}
+import ./stocks { Stock, burn_day, no_deadline, starting_stocks }
+import ./voyage { SeaDay, Voyage }
 
 // The layout has to be one that keeps the reserve.
 pub fn plan_for(voyage: Voyage, layout: Layout) -> Plan {
@@ -65,10 +53,9 @@ fn add_fills(edit plan: Plan, voyage: Voyage, layout: Layout) {
 pub fn add_burns(edit plan: Plan, voyage: Voyage, sea_days: [SeaDay]) {
   claim has_same_fills(plan, old plan)
 
-  var stocks = List<Stock>()
-  for number, tank in voyage.tanks {
-    empty_by = next_needed(voyage, plan, number, tank.fuel?.grade, 0)
-    stocks.push(Stock { tank: number, tons: tank.tons, fuel: tank.fuel, empty_by })
+  var stocks = starting_stocks(voyage)
+  for edit stock in stocks {
+    stock.empty_by = next_needed(voyage, plan, stock.tank, stock.fuel?.grade, 0)
   }
 
   for day, needs in sea_days {
@@ -79,13 +66,7 @@ pub fn add_burns(edit plan: Plan, voyage: Voyage, sea_days: [SeaDay]) {
       stocks[tank] = Stock { tank, tons: fill.tons, fuel, empty_by }
     }
 
-    var left = needs.tons
-    for tank in burn_order(stocks, day, needs.grade) {
-      tons = min(left, stocks[tank].tons)
-      plan.days[day][tank].burn = tons
-      stocks[tank].tons -= tons
-      left -= tons
-    }
+    for burn in burn_day(edit stocks, day, needs) { plan.days[day][burn.tank].burn = burn.tons }
   }
 }
 
@@ -98,12 +79,4 @@ pub fn next_needed(voyage: Voyage, plan: Plan, tank: Size, grade: Size?, from_da
   }
 
   no_deadline
-}
-
-// The tanks that may be burned on this day, in the usual order.
-pub fn burn_order(stocks: [Stock], day: Int, grade: Size) -> List<Size> {
-  stocks
-    .filter(stock => stock.fuel is some(fuel) and fuel.grade == grade and fuel.tested_on <= day)
-    .sorted_by(stock => stock.turn())
-    .map(stock => stock.tank)
 }
