@@ -72,7 +72,7 @@ pub fn Logbook.usable_at_end_of(self, day: Size) -> Int {
   usable_tons(@mornings[day + 1], day, @sea_days[day].grade)
 }
 
-// Every tank as the ship leaves a port, once that day's deliveries are aboard.
+// Every tank once a day's deliveries are aboard, and before anything is burned.
 pub fn Logbook.departure(self, day: Size) -> List<Contents> {
   require day < @sea_days.size
   claim result.size == @voyage.tanks.size

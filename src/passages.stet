@@ -1,5 +1,5 @@
 // Sums up each leg of a logbook: which tanks it burns, and how near it comes to the reserve.
-import ./logbook { Logbook }
+import ./logbook { Contents, Logbook }
 import ./plan { order_for, usable_after }
 import ./schedule { next_needed }
 import ./stocks { Stock }
@@ -112,7 +112,9 @@ fn add_draws(edit draws: List<Draw>, logbook: Logbook, day: Size) {
     tanks.count_of(tank) == if orders[tank].burn > 0 { 1 } else { 0 }
   }
 
-  in_turn = tanks.sorted_by(tank => (current != tank, stock_on(logbook, tank, day).turn()))
+  aboard = logbook.departure(day)
+  in_turn =
+    tanks.sorted_by(tank => (current != tank, stock_on(logbook, tank, day, aboard[tank]).turn()))
   prove in_turn.sum(tank => orders[tank].burn) == orders.sum(order => order.burn)
   prove every tank in 0..orders.size {
     in_turn.count_of(tank) == if orders[tank].burn > 0 { 1 } else { 0 }
@@ -134,13 +136,8 @@ fn add_draws(edit draws: List<Draw>, logbook: Logbook, day: Size) {
   }
 }
 
-// A tank as the day's burning begins.
-fn stock_on(logbook: Logbook, tank: Size, day: Size) -> Stock {
-  evening = logbook.mornings[day + 1][tank]
-  Stock {
-    tank,
-    tons: evening.tons + logbook.plan.days[day][tank].burn,
-    fuel: evening.fuel,
-    empty_by: next_needed(logbook.voyage, logbook.plan, tank, evening.fuel?.grade, day + 1),
-  }
+// A tank as the day's burning begins, given what it then holds.
+fn stock_on(logbook: Logbook, tank: Size, day: Size, contents: Contents) -> Stock {
+  empty_by = next_needed(logbook.voyage, logbook.plan, tank, contents.fuel?.grade, day + 1)
+  Stock { tank, tons: contents.tons, fuel: contents.fuel, empty_by }
 }

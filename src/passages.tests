@@ -25,8 +25,12 @@ fn turn_of(logbook: Logbook, tank: Size, day: Size) -> (Int, Int, Int, Int) {
     }
   }
 
-  contents = logbook.departure(day)[tank]
-  (empty_by, contents.fuel?.tested_on else panic("it's burned"), contents.tons, tank)
+  if logbook.plan.days[day][tank].fill is some(fill) {
+    return (empty_by, day + logbook.voyage.offers[fill.offer].test_days, fill.tons, tank)
+  }
+
+  morning = logbook.mornings[day][tank]
+  (empty_by, morning.fuel?.tested_on else panic("it's burned"), morning.tons, tank)
 }
 
 // An engineer who only changes tanks when that's needed, and then takes the one whose turn it is.
