@@ -1,50 +1,16 @@
 // Finds the cheapest plan that it can, in a fixed amount of work.
 import random { Rng }
 import ./annealing { anneal }
-import ./bill { total_cents, total_cost }
+import ./answer { Planned }
 import ./exact_search { ExactSearch }
 import ./groups { Group, groups_of }
 import ./layout { Layout }
-import ./logbook { Logbook, sail }
+import ./logbook { sail }
 import ./obstacle { Obstacle, find_obstacle }
 import ./plain_way { plain_solution }
 import ./problem { Problem, Solution, keep_if_cheaper }
-import ./rounding {
-  Step, cents_added, is_rounding_of, only_the_extra_tons_are_billed, round_deliveries,
-}
 import ./schedule { plan_for }
 import ./voyage { Money, Voyage }
-
-// No plan costs less than `floor`. If the search finished, that's this plan's own cost before
-// rounding. `rounding_cost` is none unless rounding added some tons, which may have been free.
-pub type Planned {
-  pub readonly logbook: Logbook,
-  pub readonly floor: Money,
-  pub readonly rounding_cost: Money? = none,
-}
-  claim @floor.units <= total_cents(@logbook)
-
-// The most that another plan could save.
-pub fn Planned.possible_saving(self) -> Money {
-  claim result.units == total_cents(@logbook) - @floor.units and result >= 0
-
-  total_cost(@logbook) - @floor
-}
-
-pub fn Planned.rounded(take self, step: Step) -> Planned {
-  require @rounding_cost is none
-  claim is_rounding_of(@logbook, result.logbook, step) and result.floor == @floor
-
-  // What rounding is said to add is the difference in the totals, which is the extra tons' price.
-  spec said = result.rounding_cost?.units else 0
-  claim said == total_cents(result.logbook) - total_cents(@logbook)
-  claim said == cents_added(@logbook.voyage, @logbook.plan, result.logbook.plan)
-
-  logbook = round_deliveries(@logbook, step)
-  proof only_the_extra_tons_are_billed(@logbook, logbook, step)
-  if logbook.plan == @logbook.plan { return self }
-  Planned { logbook, floor: @floor, rounding_cost: total_cost(logbook) - total_cost(@logbook) }
-}
 
 pub type NoPlan = impossible(Obstacle) | gave_up
 
@@ -72,12 +38,7 @@ pub fn plan_voyage(voyage: Voyage, work: Int) -> Planned {
     panic("the search proposed a plan that breaks a rule: {breach}")
   }
 
-  floor = Money.units(floor_cents)
-  if floor > total_cost(logbook) {
-    panic("the search's lower bound is above its own plan's bill")
-  }
-
-  Planned { logbook, floor }
+  Planned(logbook, Money.units(floor_cents))
 }
 
 // How far the search of one group of grades has got.

@@ -1,13 +1,13 @@
 // Prints a plan for the engineer.
 import printf
 import unicode
+import ./answer { Planned }
 import ./balance { balance_of }
 import ./bill { deliveries, total_cost }
 import ./cleanings { cleanings }
 import ./logbook { Contents, Logbook }
 import ./obstacle { Obstacle }
 import ./passages { passages }
-import ./planner { Planned }
 import ./rounding { Step }
 import ./voyage { Money, Tank, Voyage }
 

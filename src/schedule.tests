@@ -1,8 +1,9 @@
 import ./logbook { sail }
 import ./samples { layout_of, voyage_of }
+import ./voyage { Tons }
 
 // The tons in each tank, at the start of each day and at the end.
-fn levels(lines: Str, cells: [(Size, Size)]) -> List<List<voyage.Tons>> {
+fn levels(lines: Str, cells: [(Size, Size)]) -> List<List<Tons>> {
   voyage = voyage_of(lines)
   logbook = sail(voyage, plan_for(voyage, layout_of(voyage, cells)))
   logbook.mornings.map(tanks => tanks.map(tank => tank.tons))
