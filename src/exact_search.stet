@@ -70,6 +70,8 @@ pub fn ExactSearch.run(edit self, problem: Problem, edit best: Solution?, more_w
       [@with_offer(problem, branch), @without_offer(problem, branch)]
     }
 
+    // The last one pushed is explored first. That should be the one with the lower floor, since
+    // finding a cheap plan early rules out more branches. On a tie, it's the one that does without.
     if (choices[0]?.floor() else 0) < (choices[1]?.floor() else 0) { choices.reverse() }
     for choice in choices {
       if choice is some(next) { @branches.push(next) }
