@@ -300,7 +300,7 @@ show that a plan is found whenever there is one, or rule out the program stoppin
 A *layout* (src/layout.stet) sets tanks aside for offers, which settles the cleanings too. Given one,
 the cheapest quantities are a flow problem (src/quantities.stet), and the tank that's needed soonest is
 burned first (src/schedule.stet). src/planner.stet looks for the best layout by branch and bound
-(src/exact_search.stet, with its bound in src/outlook.stet and src/outlooks.stet), taking turns with
+(src/exact_search.stet, with its bound in src/outlook.stet and src/cleaning_bound.stet), taking turns with
 simulated annealing (src/annealing.stet), which can start from the plain way (src/plain_way.stet). It
 does that for each group of grades that shares no tank with the others (src/groups.stet).
 src/rounding.stet then tops up one delivery at a time, and keeps each change that the logbook accepts.

@@ -1,8 +1,8 @@
 // Branch and bound over every layout. It decides the offers in order: first whether to buy, and
 // then which of the tanks that take it to set aside. It can be paused, and once it has finished,
 // nothing cheaper exists.
+import ./cleaning_bound { CleaningBound, Dirty }
 import ./layout { Layout, Lot }
-import ./outlooks { Dirty, Outlooks }
 import ./problem { Problem, Solution, is_cheaper }
 import ./quantities { buy }
 import ./voyage { Tank, Voyage }
@@ -19,7 +19,7 @@ type Branch {
 }
 
 // `branches` are those still to be explored, with the next one last.
-pub type ExactSearch { outlooks: Outlooks, branches: List<Branch>, work: Int = 0 }
+pub type ExactSearch { bound: CleaningBound, branches: List<Branch>, work: Int = 0 }
 
 pub fn ExactSearch.new(problem: Problem) -> ExactSearch {
   grade_count = problem.demands.size
@@ -31,7 +31,7 @@ pub fn ExactSearch.new(problem: Problem) -> ExactSearch {
     floors: List.filled(grade_count, 0),
   }
 
-  var search = ExactSearch { outlooks: Outlooks(problem), branches: [] }
+  var search = ExactSearch { bound: CleaningBound(problem), branches: [] }
   for grade in 0..grade_count {
     root = search.repriced(problem, root, grade) else return search
   }
@@ -230,7 +230,7 @@ fn ExactSearch.repriced(edit self, problem: Problem, take branch: Branch, grade:
   @work += quantities.work()
   if quantities.shortfall > 0 { return none }
   dirty = dirty_tanks(problem.voyage, branch, grade)
-  rest = try @outlooks.least(problem, grade, next_offer, so_far, dirty)
+  rest = try @bound.least(problem, grade, next_offer, so_far, dirty)
   branch.floors[grade] = max(branch.floors[grade], branch.fees_and_cleanings[grade] + rest)
   branch
 }

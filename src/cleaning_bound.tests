@@ -9,9 +9,9 @@ fn least_with_cleaning_at(cents: Int, work_left: Int = work_for_closed_tanks) ->
     port Y; sells F at 9 fee 0 test 0 days; leg 1 day burns 4 t F
     port Z
     """))
-  var outlooks = Outlooks { ..Outlooks(problem), work_left }
+  var bound = CleaningBound { ..CleaningBound(problem), work_left }
   nothing_bought = Curve { pieces: [Piece { from: 0, to: 0, cents: 0, slope: 0 }] }
-  outlooks.least(problem, 0, 0, nothing_bought, [Dirty { tank: 1, cents }])
+  bound.least(problem, 0, 0, nothing_bought, [Dirty { tank: 1, cents }])
 }
 
 test "the floor pays for a cleaning, or does without its tank, whichever is cheaper" {

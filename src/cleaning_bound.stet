@@ -1,4 +1,4 @@
-// The least that the rest of a voyage can cost for one grade, counting its next cleaning.
+// Raises an outlook's lower bound, by counting the grade's next cleaning.
 //
 // An outlook supposes that tanks are cleaned for nothing. But either at least one more cleaning is
 // paid for, or the tanks that need one stay closed to the grade.
@@ -15,18 +15,18 @@ pub data Dirty { tank: Size, cents: Int }
 
 // `open` has an outlook for each grade, with no tank closed. The others are made when they're first
 // needed, and kept by their grade and their closed tanks.
-pub type Outlooks {
+pub type CleaningBound {
   open: List<Outlook>,
   with_closed: Map<(Size, List<Size>), Outlook> = Map(),
   work_left: Int = work_for_closed_tanks,
 }
 
-pub fn Outlooks.new(problem: Problem) -> Outlooks {
-  Outlooks { open: List.filled_by(problem.demands.size, grade => Outlook(problem, grade, [])) }
+pub fn CleaningBound.new(problem: Problem) -> CleaningBound {
+  CleaningBound { open: List.filled_by(problem.demands.size, grade => Outlook(problem, grade, [])) }
 }
 
 // The least that `so_far` and the rest can add up to, or none if the reserve can't be kept.
-pub fn Outlooks.least(
+pub fn CleaningBound.least(
   edit self,
   problem: Problem,
   grade: Size,
