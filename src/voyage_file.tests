@@ -91,6 +91,17 @@ test mistake_in {
     "4: the voyage takes more than 3650 days"
 }
 
+test "a line with two mistakes always gets the same one of their messages" {
+  expect mistake_in("#tank;takes F after cleaning x days cost 1")
+    == "2: this 'takes' has no tank, since its tank is commented out"
+  expect mistake_in("port X;takes F G")
+    == "2: expected 'takes GRADE [after cleaning DAYS days cost COST]'"
+  expect mistake_in("port X;takes F after cleaning x days cost 1")
+    == "2: 'x' isn't a whole number of days from 0 to 3650"
+  expect mistake_in("port X;port Y leg 3 days") == "2: 'leg' has to start a line of its own"
+  expect mistake_in("port X;port Yleg 3 days") == "2: two ports need a leg between them"
+}
+
 test "a damaged file is read or refused, and never panics" (position: u16, new_text: Text?) {
   at = Int(position) % every_part.size
   rest = if new_text is some(text) { text + every_part[at + 1..] } else { "" }
