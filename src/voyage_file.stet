@@ -10,7 +10,7 @@ pub data Mistake { line: Int?, message: Text }
 
 type BadLine { message: Text }
 
-// What a `takes` would come under. A commented-out tank lasts until the next real one.
+// What a `takes` would come under.
 type Heading = tank | commented_out_tank | other
 
 // The voyage so far. `day` is the day that it has reached, and `line` is the one being read.
@@ -38,10 +38,11 @@ pub fn parse(text: Str) -> Voyage {
   for index, line in text.replace("\r\n", "\n").replace("\r", "\n").lines() {
     reader.line = index + 1
     words = line.words().list()
-    if is_commented_out_tank(words) { reader.heading = :commented_out_tank }
     reader.read_line(without_comment(words)) catch e {
       fail Mistake { line: reader.line, message: e.message }
     }
+
+    reader.heading = reader.heading.after(words)
   }
 
   if reader.missing_part() is some(message) { fail Mistake { line: none, message } }
@@ -55,6 +56,14 @@ fn without_comment(words: [Str]) -> [Str] {
 }
 
 fn is_comment_line(words: [Str]) -> Bool { words.first() is some(first) and first.starts_with("#") }
+
+// A tank lasts through its `takes` lines, and a commented-out one until the next real tank.
+fn Heading.after(self, words: [Str]) -> Heading {
+  if is_commented_out_tank(words) { return :commented_out_tank }
+  keyword = without_comment(words).first() else return self
+  if keyword == "tank" { return :tank }
+  if self is :tank and keyword != "takes" { :other } else { self }
+}
 
 fn is_commented_out_tank(words: [Str]) -> Bool {
   is_comment_line(words)
@@ -81,12 +90,6 @@ fn Reader.read_line(edit self, words: [Str]) {
     "leg" => @read_leg(words[1..])
     else =>
       fail bad("a line starts with reserve, tank, takes, port, sells or leg, and not '{keyword}'")
-  }
-
-  if keyword == "tank" {
-    @heading = :tank
-  } else if keyword != "takes" and @heading is :tank {
-    @heading = :other
   }
 }
 
@@ -126,18 +129,29 @@ fn Reader.read_fuel(edit self, grade: Str, test_days: Str) -> Fuel {
 }
 
 fn Reader.read_intake(edit self, words: [Str]) {
-  if @heading is :commented_out_tank {
-    fail bad("this 'takes' has no tank, since its tank is commented out")
+  match @heading {
+    :tank => {
+      (name, cleaning) = read_grade_and_cleaning(words)
+      @add_intake(name, cleaning)
+    }
+    :commented_out_tank => fail bad("this 'takes' has no tank, since its tank is commented out")
+    :other => {
+      _ = read_grade_and_cleaning(words)  // A mistake in the line's own words is reported first.
+      fail bad("'takes' belongs straight under its tank")
+    }
   }
+}
 
-  (name, cleaning): (Str, Cleaning?) = match words {
+fn read_grade_and_cleaning(words: [Str]) -> (Str, Cleaning?) {
+  match words {
     [name] => (name, none)
     [name, "after", "cleaning", days, "day" | "days", "cost", cost] =>
       (name, Cleaning { days: read_days(days), cost: read_price(cost) })
     else => fail bad("expected 'takes GRADE [after cleaning DAYS days cost COST]'")
   }
+}
 
-  if @heading is not :tank { fail bad("'takes' belongs straight under its tank") }
+fn Reader.add_intake(edit self, name: Str, cleaning: Cleaning?) {
   grade = @read_grade(name)
   edit tank = @voyage.tanks.last() else panic("a tank has just been read")
   if tank.intakes.any(intake => intake.grade == grade) {
