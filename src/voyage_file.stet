@@ -163,30 +163,34 @@ fn Reader.add_intake(edit self, name: Str, cleaning: Cleaning?) {
 
 fn Reader.read_port(edit self, words: [Str]) {
   if words.is_empty() { fail bad("expected 'port NAME'") }
-  if line_inside(words) is some(keyword) { fail bad("'{keyword}' has to start a line of its own") }
-  if @is_in_port() { fail bad("two ports need a leg between them") }
-  if quantity_inside(words) is some(quantity) {
-    fail bad("a port's name can't have '{quantity}', which looks like part of another line")
+
+  // If the line has two mistakes, the order of these arms says which is reported.
+  match sign_of_hidden_line(words) {
+    :keyword(keyword) => fail bad("'{keyword}' has to start a line of its own")
+    _ if @is_in_port() => fail bad("two ports need a leg between them")
+    :quantity(quantity) =>
+      fail bad("a port's name can't have '{quantity}', which looks like part of another line")
+    :no_sign => @voyage.ports.push(Port { name: words.join(" "), day: @day })
+  }
+}
+
+type Sign = keyword(Text) | quantity(Text) | no_sign
+
+// A port's name may be any words, so it could hide another line. Each of those has a keyword before
+// a number. If the keyword is joined on or misspelled, the line still has its tons or its days.
+fn sign_of_hidden_line(name: [Str]) -> Sign {
+  last_number = name.find_last_where(has_digit) else return :no_sign
+  for word in name[..last_number] {
+    if word is "reserve" | "tank" | "sells" | "leg" { return :keyword(word) }
   }
 
-  @voyage.ports.push(Port { name: words.join(" "), day: @day })
-}
-
-// A port's name may be any words, so it could swallow another line. Those all have a number.
-fn line_inside(name: [Str]) -> Str? {
-  last_number = try name.find_last_where(has_digit)
-  name[..last_number].first_where(word => word is "reserve" | "tank" | "sells" | "leg")
-}
-
-// A swallowed line's keyword may be joined on or misspelled, but it still has its tons or its days.
-fn quantity_inside(name: [Str]) -> Text? {
   for at in 1..name.size {
     if has_digit(name[at - 1]) and name[at].lower_ascii() is "t" | "day" | "days" {
-      return "{name[at - 1]} {name[at]}"
+      return :quantity("{name[at - 1]} {name[at]}")
     }
   }
 
-  none
+  :no_sign
 }
 
 fn has_digit(word: Str) -> Bool { word.bytes.any(byte => byte.is_digit()) }
