@@ -4,11 +4,12 @@
 // These limits are far beyond any ship. They keep the cost of every voyage within an Int.
 pub const max_tons = 100_000
 pub const max_days = 3_650
+pub const max_price = 100_000_000
 
 pub type Tons = Int where 0 <= it <= max_tons
 pub type Days = Int where 0 <= it <= max_days
 pub type Money = Decimal(2)
-pub type Price = Money where 0 <= it <= 100_000_000
+pub type Price = Money where 0 <= it <= max_price
 
 // The spelling and the line of the grade's first mention in the file.
 pub data Grade { name: Text, line: Int }

@@ -2,7 +2,7 @@
 import unicode
 import ./voyage {
   Cleaning, Days, Fuel, Grade, Intake, Leg, Money, Offer, Port, Price, Tank, Tons, Voyage, max_days,
-  max_tons,
+  max_price, max_tons,
 }
 
 // `line` counts from 1, and is none for a mistake in the file as a whole.
@@ -259,7 +259,7 @@ fn read_price(word: Str) -> Price {
     return price
   }
 
-  fail bad("'{word}' isn't an amount from 0 to 100000000 with at most two decimal places")
+  fail bad("'{word}' isn't an amount from 0 to {max_price} with at most two decimal places")
 }
 
 fn bad(message: Str) -> BadLine { BadLine { message } }
