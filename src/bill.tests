@@ -1,5 +1,6 @@
+import ./helpers { fill }
 import ./logbook { sail }
-import ./plan { Fill, Plan }
+import ./plan { Plan }
 import ./samples { voyage_of }
 
 // X has the same offer twice, and one that isn't taken. Tank A is filled twice.
@@ -14,10 +15,6 @@ fn two_calls() -> Logbook {
   at_x: List<Order> = [fill(0, 4, burn: 4), fill(1, 2), fill(0, 6)]
   at_y: List<Order> = [fill(3, 3, burn: 1), Order {}, Order {}]
   sail(voyage, Plan { days: [at_x, at_y] })
-}
-
-fn fill(offer: Size, tons: Tons, burn: Tons = 0) -> Order {
-  Order { fill: Fill { offer, tons }, burn }
 }
 
 test "each offer that's taken is one delivery, even if another is just like it" {

@@ -1,6 +1,7 @@
 import ./bill { total_cost }
+import ./helpers { fill }
 import ./logbook { sail }
-import ./plan { Fill, Order, Plan }
+import ./plan { Order, Plan }
 import ./samples { voyage_of }
 
 // A and B get G on day 3, and C gets it on day 2. Then C gets G again, F, and G once more.
@@ -19,7 +20,7 @@ fn busy_voyage() -> Logbook {
     """)
   var plan = Plan { days: List.filled(7, List.filled(3, Order {})) }
   for (offer, tank) in [(0, 2), (1, 0), (1, 1), (1, 2), (2, 2), (3, 2)] {
-    plan.days[voyage.offers[offer].day][tank] = Order { fill: Fill { offer, tons: 1 }, burn: 1 }
+    plan.days[voyage.offers[offer].day][tank] = fill(offer, 1, burn: 1)
   }
 
   sail(voyage, plan)

@@ -1,4 +1,4 @@
-import ./plan { Fill }
+import ./helpers { fill }
 import ./samples { voyage_of }
 
 // Offer 0 is tested on day 1, offer 1 is of another grade, and offer 2 is at the last port.
@@ -10,10 +10,6 @@ const crossing = """
   """
 
 fn burn(tons: Tons) -> Order { Order { burn: tons } }
-
-fn fill(offer: Size, tons: Tons, burned: Tons = 0) -> Order {
-  Order { fill: Fill { offer, tons }, burn: burned }
-}
 
 fn sail_crossing(first_day: List<Order>, second_day: List<Order>) -> Logbook {
   sail(voyage_of(crossing), Plan { days: [first_day, second_day] })

@@ -1,10 +1,9 @@
 import ./groups { groups_of }
+import ./helpers { plenty }
 import ./linear_model
 import ./model { least_cents }
 import ./samples { Kind, small_voyage, voyage_of, with_cleanings }
 import ./voyage { Cleaning, Fuel, Intake, Tank, Tons, max_tons }
-
-const plenty = 1_000_000_000
 
 fn obstacle_of(voyage: Voyage, work: Int) -> Obstacle {
   find_obstacle(voyage, groups_of(voyage).map(group => group.voyage), work)

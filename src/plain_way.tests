@@ -1,9 +1,8 @@
 import ./bill { total_cost }
+import ./helpers { plenty }
 import ./logbook { sail }
 import ./samples { Kind, steady_lines, voyage_of }
 import ./schedule { plan_for }
-
-const plenty = 1_000_000_000
 
 test "with several grades and cleanings too, what the plain way finds is safe and priced right" {
   kind = each(Kind.all)

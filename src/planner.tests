@@ -1,6 +1,7 @@
 import random
 import ./bill { total_cost }
 import ./cleanings { cleanings }
+import ./helpers { plenty }
 import ./linear_model
 import ./model { least_cents }
 import ./obstacle { Obstacle }
@@ -9,8 +10,6 @@ import ./samples {
   Kind, medium_voyage, one_grade_voyage, separate_voyage, small_voyage, steady_lines, varied_voyage,
   voyage_of, with_cleanings,
 }
-
-const plenty = 1_000_000_000
 
 fn expect_least_cost(voyage: Voyage, least: Int?) {
   if least is some(cents) {

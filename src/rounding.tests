@@ -1,3 +1,4 @@
+import ./helpers { fill, plenty }
 import ./plan { Order, Plan }
 import ./planner { plan_voyage }
 import ./samples { Kind, voyage_of }
@@ -5,7 +6,7 @@ import ./voyage { SeaDay }
 
 // The tanks and tons of each delivery of the cheapest plan, once it's rounded.
 fn rounded_fills(lines: Str, step: Step) -> List<List<(Size, Int)>> {
-  fills_of(round_deliveries(plan_voyage(voyage_of(lines), 1_000_000_000).logbook, step))
+  fills_of(round_deliveries(plan_voyage(voyage_of(lines), plenty).logbook, step))
 }
 
 fn fills_of(logbook: Logbook) -> List<List<(Size, Int)>> {
@@ -26,7 +27,7 @@ test "the extra tons go into the delivery's tank with the most room, or the firs
     reserve 0 t; tank A 20 t; tank B 90 t; tank C 30 t; tank D 30 t; tank E 99 t
     port X; sells F at 1 fee 0 test 0 days; leg 1 day burns 0 t F; port Y
     """)
-  var orders = [1, 80, 5, 5].map(tons => Order { fill: Fill { offer: 0, tons } })
+  var orders = [1, 80, 5, 5].map(tons => fill(0, tons))
   orders.push(Order {})
   expect fills_of(round_deliveries(sail(voyage, Plan { days: [orders] }), 10))
     == [[(0, 1), (1, 80), (2, 14), (3, 5)]]
@@ -72,7 +73,7 @@ test "if either of two deliveries can be rounded, but not both, the earlier one 
     port Y; sells F at 1 fee 0 test 0 days; leg 1 day burns 15 t F; leg 1 day burns 6 t F
     port Z; sells G at 1 fee 0 test 0 days; leg 1 day burns 40 t G; port End
     """
-  expect rounded_fills(lines, 10).map(fills => fills.sum(fill => fill.1)) == [20, 15, 40]
+  expect rounded_fills(lines, 10).map(fills => fills.sum(((_, tons)) => tons)) == [20, 15, 40]
 }
 
 // One fill, or a tank's starting fuel. It may be burned from the day `from`, and has to be gone by
@@ -93,17 +94,17 @@ fn loads_of(logbook: Logbook) -> List<Load> {
     }
 
     for day, orders in logbook.plan.days {
-      fill = orders[tank].fill else continue
+      filled = orders[tank].fill else continue
       if edit loads.last_where(load => load.tank == tank) is some(before) {
         before.until = day - (logbook.cleaning(tank, day)?.days else 0)
       }
 
-      offer = logbook.voyage.offers[fill.offer]
+      offer = logbook.voyage.offers[filled.offer]
       loads.push(Load {
-        offer: fill.offer,
+        offer: filled.offer,
         tank,
         grade: offer.grade,
-        tons: fill.tons,
+        tons: filled.tons,
         from: day + offer.test_days,
       })
     }
