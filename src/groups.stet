@@ -1,6 +1,7 @@
 // Splits a voyage into groups of grades that share no tank. What's bought for one group can't help
 // or hinder another, so each can be searched by itself.
 import ./layout { Layout }
+import ./lists { positions }
 import ./voyage { Fuel, Intake, Leg, Offer, Tank, Voyage }
 
 // `voyage` has just the group's grades, tanks and offers, and the other grades' legs burn nothing.
@@ -70,8 +71,4 @@ pub fn Group.add_to(self, edit whole: Layout, own: Layout) {
   for own_offer, offer in @offers {
     for own_tank, tank in @tanks { whole.set(offer, tank, own.has(own_offer, own_tank)) }
   }
-}
-
-fn positions<T>(items: [T], is_wanted: fn(Size, T) -> Bool) -> List<Size> {
-  List.filled_by(items.size, at => Size(at)).filter(at => is_wanted(at, items[at]))
 }

@@ -2,6 +2,7 @@
 // shares no code with the search. It states the rules as sums, and splits cases for the three that
 // aren't sums: a fee is paid in full or not at all, two deliveries never share a tank, and a tank
 // is cleaned when it has to be.
+import ./helpers { positions }
 import ./model
 import ./samples { small_voyage, with_cleanings, with_takes }
 import ./simplex { Rule, Tableau }
@@ -120,24 +121,20 @@ fn Portion.is_under(self, later: Portion) -> Bool {
   @offer < later.offer and @is_in(later.tank, later.loaded_on)
 }
 
-fn positions(portions: [Portion], is_wanted: fn(Portion) -> Bool) -> List<Size> {
-  List.filled_by(portions.size, at => Size(at)).filter(at => is_wanted(portions[at]))
-}
-
 fn rules_of(voyage: Voyage, spells: [Spell], portions: [Portion]) -> List<Rule> {
   var rules = List<Rule>()
   for spell in spells {
-    burned = positions(portions, each => each.burned_on == spell.day)
-    left = positions(portions, each => each.suits(spell) and each.burned_on > spell.day)
+    burned = positions(portions, (_, each) => each.burned_on == spell.day)
+    left = positions(portions, (_, each) => each.suits(spell) and each.burned_on > spell.day)
     rules.push(Rule { variables: burned, bound: :exactly, total: spell.tons })
     rules.push(Rule { variables: left, bound: :at_least, total: spell.reserve })
   }
 
   for number, tank in voyage.tanks {
-    start = positions(portions, each => each.tank == number and each.offer == starting_fuel)
+    start = positions(portions, (_, each) => each.tank == number and each.offer == starting_fuel)
     rules.push(Rule { variables: start, bound: :exactly, total: tank.tons })
     for port in voyage.ports {
-      aboard = positions(portions, each => each.is_in(number, port.day))
+      aboard = positions(portions, (_, each) => each.is_in(number, port.day))
       rules.push(Rule { variables: aboard, bound: :at_most, total: tank.capacity })
     }
   }
@@ -239,7 +236,7 @@ fn prepared_since(
 }
 
 fn without(take tableau: Tableau, portions: [Portion], is_banned: fn(Portion) -> Bool) -> Tableau {
-  for variable in positions(portions, is_banned) { tableau.pin(variable) }
+  for variable in positions(portions, (_, each) => is_banned(each)) { tableau.pin(variable) }
   tableau
 }
 

@@ -1,4 +1,5 @@
 // Sums up each leg of a logbook: which tanks it burns, and how near it comes to the reserve.
+import ./lists { positions }
 import ./logbook { Contents, Logbook }
 import ./plan { order_for, usable_after }
 import ./schedule { next_needed }
@@ -106,7 +107,7 @@ fn add_draws(edit draws: List<Draw>, logbook: Logbook, day: Size) {
 
   orders = logbook.plan.days[day]
   current = draws.last()?.tank
-  tanks = List.filled_by(orders.size, tank => tank).filter(tank => orders[tank].burn > 0)
+  tanks = positions(orders, (_, order) => order.burn > 0)
   prove tanks.sum(tank => orders[tank].burn) == orders.sum(order => order.burn)
   prove every tank in 0..orders.size {
     tanks.count_of(tank) == if orders[tank].burn > 0 { 1 } else { 0 }

@@ -1,3 +1,4 @@
+import ./helpers
 import ./logbook { sail }
 import ./plan { Order, Plan }
 import ./planner { plan_voyage }
@@ -40,7 +41,7 @@ fn draws_in_turn(logbook: Logbook, passage: Passage) -> List<Draw> {
     var left = logbook.plan.days[day].map(order => Int(order.burn))
     if edit draws.last() is some(last) { last.tons += replace(edit left[last.tank], 0) }
     loop {
-      waiting = List.filled_by(left.size, tank => Size(tank)).filter(tank => left[tank] > 0)
+      waiting = helpers.positions(left, (_, tons) => tons > 0)
       tank = waiting.min_by(tank => turn_of(logbook, tank, day)) else break
       draws.push(Draw { day, tank, tons: replace(edit left[tank], 0) })
     }

@@ -1,6 +1,7 @@
 // The plain way, written from the owner's words alone: fill every empty tank at every port, from
 // the offer with the quickest test, and burn in the usual order.
 import ./bill { total_cost }
+import ./helpers { positions }
 import ./logbook { sail }
 import ./plan { Fill, Order, Plan }
 import ./voyage { Money, Voyage }
@@ -13,10 +14,9 @@ pub fn plain_cost(voyage: Voyage) -> Money? {
   var tested_on = voyage.tanks.map(tank => tank.fuel?.tested_on else 0)
   for day, needs in voyage.sea_days() {
     var orders = List.filled(tons.size, Order {})
-    empty = positions(tons.size).filter(tank => tons[tank] == 0)
+    empty = positions(tons, (_, held) => held == 0)
     room = empty.sum(tank => voyage.tanks[tank].capacity)
-    quickest = positions(voyage.offers.size)
-      .filter(offer => voyage.offers[offer].day == day)
+    quickest = positions(voyage.offers, (_, offer) => offer.day == day)
       .sorted_by(offer => voyage.offers[offer].price.units * room + voyage.offers[offer].fee.units)
       .min_by(offer => voyage.offers[offer].test_days)
     if quickest is some(offer) {
@@ -29,8 +29,7 @@ pub fn plain_cost(voyage: Voyage) -> Money? {
 
     var left: Int = needs.tons
     while left > 0 {
-      tank = try positions(tons.size)
-        .filter(tank => tons[tank] > 0 and tested_on[tank] <= day)
+      tank = try positions(tons, (tank, held) => held > 0 and tested_on[tank] <= day)
         .min_by(tank => (tested_on[tank], tons[tank]))
       orders[tank].burn = min(left, tons[tank])
       tons[tank] -= orders[tank].burn
@@ -43,5 +42,3 @@ pub fn plain_cost(voyage: Voyage) -> Money? {
   logbook = sail(voyage, plan) catch :below_reserve { return none }
   total_cost(logbook)
 }
-
-fn positions(count: Size) -> List<Size> { List.filled_by(count, at => Size(at)) }

@@ -1,5 +1,6 @@
 // Turns a layout into orders: how much goes into each tank, and which tank to burn on each day.
 import ./layout { Layout }
+import ./lists { positions }
 import ./plan { Fill, Order, Plan, has_same_fills }
 import ./pricing { shares_of_safe }
 import ./problem { Problem }
@@ -31,7 +32,7 @@ fn add_fills(edit plan: Plan, voyage: Voyage, layout: Layout) {
   var next_use = List.filled(voyage.tanks.size, no_deadline)
   for offer, tons in reverse tons_by_offer(voyage, layout) {
     day = voyage.offers[offer].day
-    tanks = List.filled_by(voyage.tanks.size, tank => tank).filter(tank => layout.has(offer, tank))
+    tanks = positions(voyage.tanks, (tank, _) => layout.has(offer, tank))
     var left = tons
     in_turn = tanks.sorted_by(
       tank => (

@@ -1,4 +1,5 @@
 // Linear programming in exact arithmetic, by the dual simplex method, for the linear model.
+import ./helpers { positions }
 
 pub type Bound = at_most | exactly | at_least
 
@@ -47,18 +48,15 @@ pub fn Tableau.solve(edit self, limit: Int) -> Int? {
 
 // The variables that are above 0, once it's solved.
 pub fn Tableau.in_use(self) -> List<Size> {
-  List
-    .filled_by(@basis.size, row => row)
-    .filter(row => @rows[row].total > 0)
-    .map(row => @basis[row])
+  positions(@basis, (row, _) => @rows[row].total > 0).map(row => @basis[row])
 }
 
 // Taking the lowest variable, here and below, is Bland's rule. It keeps the method from cycling.
 fn Tableau.broken_row(self) -> Size? {
-  List
-    .filled_by(@basis.size, row => row)
-    .filter(row => @rows[row].total < 0 or (@rows[row].total > 0 and @pinned[@basis[row]]))
-    .min_by(row => @basis[row])
+  positions(
+    @basis,
+    (row, variable) => @rows[row].total < 0 or (@rows[row].total > 0 and @pinned[variable]),
+  ).min_by(row => @basis[row])
 }
 
 // The variable that makes up the row's total most cheaply.
