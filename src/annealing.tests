@@ -2,17 +2,27 @@ import ./bill { total_cost }
 import ./exact_search { ExactSearch }
 import ./logbook { sail }
 import ./model { least_cents }
-import ./samples { medium_voyage, small_voyage, with_cleanings, with_takes }
+import ./samples { medium_voyage, small_voyage, small_voyage_with_cleanings, with_takes }
 import ./schedule { plan_for }
 import ./voyage { Voyage }
 
-// Returns the cost of what annealing finds alone, having checked that it's safe and priced right.
-fn annealed_cents(voyage: Voyage, work: Int) -> Int? {
+// What annealing says that its layout costs, and the bill for the plan that's made from it.
+data Annealed { cents: Int, billed_cents: Int }
+
+// Runs annealing alone, and checks that what it finds is safe.
+fn annealed(voyage: Voyage, work: Int) -> Annealed? {
   var best: Solution? = none, rng = random.new(7)
   anneal(Problem(voyage), edit best, edit rng, work)
   solution = try best
-  expect total_cost(sail(voyage, plan_for(voyage, solution.layout))).units == solution.cents
-  solution.cents
+  logbook = sail(voyage, plan_for(voyage, solution.layout))
+  Annealed { cents: solution.cents, billed_cents: total_cost(logbook).units }
+}
+
+// For a voyage with no cleanings, where the two have to agree.
+fn annealed_cents(voyage: Voyage, work: Int) -> Int? {
+  found = try annealed(voyage, work)
+  expect found.billed_cents == found.cents
+  found.cents
 }
 
 test "what annealing finds is safe, and no cheaper than the model allows" (seed: u64) {
@@ -24,12 +34,9 @@ test "what annealing finds is safe, and no cheaper than the model allows" (seed:
 
 // A layout pays for cleaning a tank that then gets nothing, and its plan doesn't.
 test "with cleanings, what annealing finds is safe, and costs no more than it says" (seed: u64) {
-  voyage = with_cleanings(small_voyage(seed), seed, 300)
-  var best: Solution? = none, rng = random.new(7)
-  anneal(Problem(voyage), edit best, edit rng, 50_000)
-  solution = best else return
-  billed = total_cost(sail(voyage, plan_for(voyage, solution.layout))).units
-  expect least_cents(voyage) is some(least) and least <= billed <= solution.cents
+  voyage = small_voyage_with_cleanings(seed)
+  found = annealed(voyage, 50_000) else return
+  expect least_cents(voyage) is some(least) and least <= found.billed_cents <= found.cents
 }
 
 // These are too large for the model, so each search is the other's check.

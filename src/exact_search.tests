@@ -1,7 +1,7 @@
 import ./linear_model
 import ./logbook { sail }
 import ./model { least_cents }
-import ./samples { Kind, small_voyage, voyage_of, with_cleanings, with_takes }
+import ./samples { Kind, small_voyage, small_voyage_with_cleanings, voyage_of, with_takes }
 import ./schedule { plan_for }
 
 fn cheapest(voyage: Voyage, work_per_run: Int) -> Solution? {
@@ -42,7 +42,7 @@ test "the search agrees with the model on cleanings" {
   set_time_limit(120s)
   var planned = 0
   for seed in 0..3000 {
-    planned += Int(expect_as_model(with_cleanings(small_voyage(u64(seed)), u64(seed), 300)))
+    planned += Int(expect_as_model(small_voyage_with_cleanings(u64(seed))))
   }
 
   expect 500 <= planned <= 2000

@@ -1,5 +1,5 @@
 import ./model { least_cents }
-import ./samples { small_voyage, voyage_of, with_cleanings }
+import ./samples { small_voyage, small_voyage_with_cleanings, voyage_of }
 
 // The grades and then the tanks of each group.
 fn names_in_groups(tanks: Str) -> List<Text> {
@@ -29,7 +29,7 @@ test "the groups' least costs add up to the voyage's, and it has a plan just if 
   set_time_limit(120s)
   var split = 0
   for seed in 0..6000 {
-    voyage = with_cleanings(small_voyage(u64(seed)), u64(seed), 300)
+    voyage = small_voyage_with_cleanings(u64(seed))
     groups = groups_of(voyage)
     if groups.size == 1 { continue }
     costs = groups.filter_map(group => least_cents(group.voyage))

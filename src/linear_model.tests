@@ -4,7 +4,7 @@
 // is cleaned when it has to be.
 import ./helpers { positions }
 import ./model
-import ./samples { small_voyage, with_cleanings, with_takes }
+import ./samples { small_voyage, small_voyage_with_cleanings, with_takes }
 import ./simplex { Rule, Tableau }
 import ./voyage { Cleaning, Voyage }
 
@@ -254,7 +254,7 @@ test "the two models agree on cleanings" {
   set_time_limit(120s)
   var dearer = 0
   for seed in 0..2000 {
-    voyage = with_cleanings(small_voyage(u64(seed)), u64(seed), 300)
+    voyage = small_voyage_with_cleanings(u64(seed))
     least = model.least_cents(voyage)
     expect least_cents(voyage) == least
     dearer += Int(

@@ -2,7 +2,7 @@ import ./groups { groups_of }
 import ./helpers { plenty }
 import ./linear_model
 import ./model { least_cents }
-import ./samples { Kind, small_voyage, voyage_of, with_cleanings }
+import ./samples { Kind, small_voyage, small_voyage_with_cleanings, voyage_of }
 import ./voyage { Cleaning, Fuel, Intake, Tank, Tons, max_tons }
 
 fn obstacle_of(voyage: Voyage, work: Int) -> Obstacle {
@@ -10,7 +10,7 @@ fn obstacle_of(voyage: Voyage, work: Int) -> Obstacle {
 }
 
 test "the obstacle is the first leg that the model can't finish" (seed: u64) {
-  voyage = each(small_voyage(seed), with_cleanings(small_voyage(seed), seed, 300))
+  voyage = each(small_voyage(seed), small_voyage_with_cleanings(seed))
   if least_cents(voyage) is not none { return }
   leg = obstacle_of(voyage, plenty).leg
   expect least_cents(Voyage { ..voyage, legs: voyage.legs[..leg] }) is not none

@@ -1,6 +1,6 @@
 import ./curve { Piece }
 import ./model { least_cents }
-import ./samples { small_voyage, voyage_of, with_cleanings }
+import ./samples { small_voyage, small_voyage_with_cleanings, voyage_of }
 
 fn floor_of(voyage: Voyage) -> Int? {
   nothing_bought = Curve { pieces: [Piece { from: 0, to: 0, cents: 0, slope: 0 }] }
@@ -13,7 +13,7 @@ fn floor_of(voyage: Voyage) -> Int? {
 }
 
 test "the outlook is never above the least cost" (seed: u64) {
-  voyage = each(small_voyage(seed), with_cleanings(small_voyage(seed), seed, 300))
+  voyage = each(small_voyage(seed), small_voyage_with_cleanings(seed))
   if least_cents(voyage) is some(cents) {
     expect floor_of(voyage) is some(floor) and floor <= cents
   }

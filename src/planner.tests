@@ -7,8 +7,8 @@ import ./model { least_cents }
 import ./obstacle { Obstacle }
 import ./plain_model { plain_cost }
 import ./samples {
-  Kind, medium_voyage, one_grade_voyage, separate_voyage, small_voyage, steady_lines, varied_voyage,
-  voyage_of, with_cleanings,
+  Kind, medium_voyage, one_grade_voyage, separate_voyage, small_voyage, small_voyage_with_cleanings,
+  steady_lines, varied_voyage, voyage_of,
 }
 
 fn expect_least_cost(voyage: Voyage, least: Int?) {
@@ -61,7 +61,7 @@ test "with six ports that each sell both grades, the bill is the linear model's 
 }
 
 test "a search that's cut short never says more than it knows" (seed: u64, work: u16) {
-  voyage = each(small_voyage(seed), with_cleanings(small_voyage(seed), seed, 300))
+  voyage = each(small_voyage(seed), small_voyage_with_cleanings(seed))
   least = least_cents(voyage)
   planned = plan_voyage(voyage, work) catch e {
     expect e is :gave_up or least is none

@@ -194,7 +194,7 @@ pub fn with_takes(take voyage: Voyage, seed: u64) -> Voyage {
 
 // The voyage that `with_takes` gives, with many cleanings, which cost up to twice `cents`. An empty
 // tank may have last held any grade, or none.
-pub fn with_cleanings(voyage: Voyage, seed: u64, cents: Int) -> Voyage {
+fn with_cleanings(voyage: Voyage, seed: u64, cents: Int) -> Voyage {
   var rng = random.new(seed ^ 1), limited = with_takes(voyage, seed)
   var cleanings: List<Cleaning?> = List.filled(voyage.grades.size, none)
   for edit tank in limited.tanks {
@@ -214,6 +214,12 @@ pub fn with_cleanings(voyage: Voyage, seed: u64, cents: Int) -> Voyage {
   }
 
   limited
+}
+
+// A small voyage's tons cost up to 9.00 each, and its fees up to 8.00. So a cleaning of 3.00 or
+// 6.00 is sometimes worth its cost, and sometimes isn't.
+pub fn small_voyage_with_cleanings(seed: u64) -> Voyage {
+  with_cleanings(small_voyage(seed), seed, cents: 3_00)
 }
 
 pub type Kind = plain | cleaned
