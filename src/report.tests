@@ -39,12 +39,12 @@ fn cents_after(printed: Str, words: Str) -> Int {
 }
 
 // Checks the verdict on a rounded plan. Returns whether it gave both a saving and a rounding.
-fn expect_true_of_rounding(plain: Str, rounded: Str, least_cents: Int) -> Bool {
-  if rounded == plain { return false }
+fn expect_true_of_rounding(unrounded: Str, rounded: Str, least_cents: Int) -> Bool {
+  if rounded == unrounded { return false }
   total = cents_after(rounded, "Total cost ")
-  added = Money.units(total - cents_after(plain, "Total cost "))
+  added = Money.units(total - cents_after(unrounded, "Total cost "))
   expect not rounded.contains("No plan costs less")
-  if plain.contains("No plan costs less") {
+  if unrounded.contains("No plan costs less") {
     expect rounded.contains(". Rounding added {money(added)} to the cheapest plan.\n")
     return false
   }

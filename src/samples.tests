@@ -222,14 +222,14 @@ pub fn small_voyage_with_cleanings(seed: u64) -> Voyage {
   with_cleanings(small_voyage(seed), seed, cents: 3_00)
 }
 
-pub type Kind = plain | cleaned
+pub type Kind = no_takes | cleaned
 
 // A varied voyage of 3 to 5 ports. Its cleanings cost from a few cents to about a tankful.
 pub fn Kind.varied_voyage(self, seed: Size) -> Voyage {
   voyage = varied_voyage(u64(seed), 3 + seed % 3)
   cents = [1, 1_000, 20_000][seed / 3 % 3] * voyage.tanks[0].capacity
   match self {
-    :plain => voyage
+    :no_takes => voyage
     :cleaned => with_cleanings(voyage, u64(seed), cents)
   }
 }

@@ -26,7 +26,7 @@ class Tank:
     empty_from: int = 0  # The day after the last one on which it was burned
 
 
-def plain_voyage(seed, tank_count, port_count):
+def no_takes_voyage(seed, tank_count, port_count):
     rng = random.Random(seed)
     sizes = [rng.randrange(400, 900) for _ in range(tank_count)]
     tanks = [Tank(sizes[0], 400), Tank(sizes[1], 400), Tank(sizes[2], 200, "G")] + [Tank(size) for size in sizes[3:]]
@@ -329,8 +329,8 @@ def follow(tanks, ports, effort):
 def follow_rounded(tanks, ports, step):
     print(f"{len(tanks)} tanks and {len(ports) - 1} ports, in {step}s")
     lines = file_lines(tanks, ports)
-    plain, rounded = plan(lines, 1), plan(lines, 1, "--round", str(step))
-    before, after = (sail_report(answer.stdout, tanks, ports) for answer in (plain, rounded))
+    unrounded, rounded = plan(lines, 1), plan(lines, 1, "--round", str(step))
+    before, after = (sail_report(answer.stdout, tanks, ports) for answer in (unrounded, rounded))
     assert [where for _, where in before.deliveries] == [where for _, where in after.deliveries]
     assert before.cleanings == after.cleanings
 
@@ -342,10 +342,10 @@ def follow_rounded(tanks, ports, step):
             assert tons == planned
             left_alone.append((str(tons), offer.grade, str(day)))
     assert re.findall(r"The (\d+) t of (\S+) at .* \(day (\d+)\) isn't rounded", rounded.stderr) == left_alone
-    assert plain.stderr == ""
+    assert unrounded.stderr == ""
 
     if before.deliveries == after.deliveries:
-        assert rounded.stdout == plain.stdout
+        assert rounded.stdout == unrounded.stdout
         return {"no tons added"}
 
     added, figure = after.cost - before.cost, re.search(r"save at most (\S+)\. ", before.verdict)
@@ -367,7 +367,7 @@ def follow_rounded(tanks, ports, step):
 
 
 for seed, size in enumerate([(5, 8), (6, 12), (8, 15), (12, 20), (10, 50)]):
-    cost, saving, _ = follow(*plain_voyage(seed, *size), effort=2)
+    cost, saving, _ = follow(*no_takes_voyage(seed, *size), effort=2)
     assert saving < cost * Decimal("0.03")
 
 met = set()
