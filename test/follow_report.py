@@ -14,6 +14,9 @@ Leg = namedtuple("Leg", "days tons grade reserve")
 Cleaning = namedtuple("Cleaning", "days cost")
 Port = namedtuple("Port", "name offers legs")  # The legs are those to the next port.
 
+# The total, the most that another plan is said to save, and the notable cases that were met
+Followed = namedtuple("Followed", "cost saving met")
+
 
 @dataclass
 class Tank:
@@ -310,7 +313,7 @@ def sail_report(report, tanks, ports):
     return engineer
 
 
-# Returns the cost, the most that another plan is said to save, and the awkward cases that were met.
+# Follows the report, and checks the wording of its verdict.
 def follow(tanks, ports, effort):
     print(f"{len(tanks)} tanks and {len(ports) - 1} ports")
     lines = file_lines(tanks, ports)
@@ -322,7 +325,16 @@ def follow(tanks, ports, effort):
     warnings = verdict.splitlines()[2 if figure else 1 :]
     assert warnings == warnings_for(lines), verdict
     engineer.note("a grade that no leg burns, after a saving", figure and warnings)
-    return engineer.cost, money(figure[1]) if figure else 0, engineer.met
+    return Followed(engineer.cost, money(figure[1]) if figure else 0, engineer.met)
+
+
+ROUNDING_CASES = {
+    "no tons added",
+    "the cheapest plan",
+    "a saving, and a grade that no leg burns",
+    "a delivery left alone",
+    "a cleaning",
+}
 
 
 # Follows the reports with and without --round, and compares them. Returns the cases that were met.
@@ -366,46 +378,69 @@ def follow_rounded(tanks, ports, step):
     return {case for case, is_met in cases.items() if is_met}
 
 
-for seed, size in enumerate([(5, 8), (6, 12), (8, 15), (12, 20), (10, 50)]):
-    cost, saving, _ = follow(*no_takes_voyage(seed, *size), effort=2)
-    assert saving < cost * Decimal("0.03")
+def check_voyages_with_no_takes():
+    for seed, size in enumerate([(5, 8), (6, 12), (8, 15), (12, 20), (10, 50)]):
+        followed = follow(*no_takes_voyage(seed, *size), effort=2)
+        assert followed.saving < followed.cost * Decimal("0.03")
 
-met = set()
-for seed, size in enumerate([(6, 4), (7, 6), (7, 9), (8, 12), (10, 25)]):
-    met |= follow(*awkward_voyage(seed, *size), effort=1)[2]
-assert met == AWKWARD_CASES, f"no voyage had {AWKWARD_CASES - met}"
+
+def check_awkward_voyages():
+    met = set()
+    for seed, size in enumerate([(6, 4), (7, 6), (7, 9), (8, 12), (10, 25)]):
+        met |= follow(*awkward_voyage(seed, *size), effort=1).met
+    assert met == AWKWARD_CASES, f"no voyage had {AWKWARD_CASES - met}"
+
 
 # With cleanings too, 8 tanks and 12 ports should usually be settled at the usual effort. Some of
 # these have no room to spare, and README.md gives savings of a few percent for them.
-met, savings = set(), []
-for seed, size in enumerate([(8, 12)] * 20 + [(12, 40)]):
-    cost, saving, cases = follow(*piped_voyage(seed, *size), effort=5)
-    assert saving < cost * Decimal("0.04")
-    met |= cases
-    savings.append(saving)
-assert met >= CLEANING_CASES, f"no voyage had {CLEANING_CASES - met}"
-assert savings[:20].count(0) >= 16, savings
+def check_cleanings():
+    short = [follow(*piped_voyage(seed, 8, 12), effort=5) for seed in range(20)]
+    long = follow(*piped_voyage(20, 12, 40), effort=5)
+    met = set()
+    for followed in short + [long]:
+        assert followed.saving < followed.cost * Decimal("0.04")
+        met |= followed.met
+    assert met >= CLEANING_CASES, f"no voyage had {CLEANING_CASES - met}"
+    savings = [followed.saving for followed in short]
+    assert savings.count(0) >= 16, savings
+
 
 # Grades in their own tanks are searched apart, and their plans are put together.
-for seed, size in enumerate([("FG", 8, 12), ("FGH", 12, 12), ("FGHIJ", 20, 10)]):
-    assert follow(*separate_voyage(seed, *size, share=0.15), effort=5)[1] == 0
+def check_separate_grades():
+    for seed, size in enumerate([("FG", 8, 12), ("FGH", 12, 12), ("FGHIJ", 20, 10)]):
+        assert follow(*separate_voyage(seed, *size, share=0.15), effort=5).saving == 0
+
 
 # The first gets little further than the plain way. The limits are README.md's figures.
-for share, most in [(0.25, "0.18"), (0.1, "0.01")]:
-    cost, saving, _ = follow(*separate_voyage(0, "F", 12, 100, share), effort=5)
-    assert saving < cost * Decimal(most)
+def check_savings_on_100_ports():
+    for share, most in [(0.25, "0.18"), (0.1, "0.01")]:
+        followed = follow(*separate_voyage(0, "F", 12, 100, share), effort=5)
+        assert followed.saving < followed.cost * Decimal(most)
+
 
 # These are too large for the models. No plan is cheaper than `least`, and one costs just that.
-was_beaten = False
-for seed in range(8):
-    tanks, ports, least = voyage_with_known_cost(seed, 8, 60)
-    cost, saving, _ = follow(tanks, ports, effort=1)
-    assert cost - saving <= least <= cost, (cost, saving, least)
-    was_beaten |= least < cost
-assert was_beaten, "the search found every cheapest plan, so it takes harder voyages to test the saving"
+def check_savings_against_known_costs():
+    was_beaten = False
+    for seed in range(8):
+        tanks, ports, least = voyage_with_known_cost(seed, 8, 60)
+        followed = follow(tanks, ports, effort=1)
+        assert followed.cost - followed.saving <= least <= followed.cost, (followed, least)
+        was_beaten |= least < followed.cost
+    assert was_beaten, "the search found every cheapest plan, so it takes harder voyages to test the saving"
 
-met = set()
-for seed, (size, step) in enumerate([((6, 4), 1), ((7, 6), 1000), ((8, 12), 50), ((10, 25), 25), ((12, 40), 10)]):
-    for voyage in (awkward_voyage, piped_voyage):
-        met |= follow_rounded(*voyage(seed, *size), step)
-assert len(met) == 5, f"rounding only met {met}"
+
+def check_rounding():
+    met = set()
+    for seed, (size, step) in enumerate([((6, 4), 1), ((7, 6), 1000), ((8, 12), 50), ((10, 25), 25), ((12, 40), 10)]):
+        for voyage in (awkward_voyage, piped_voyage):
+            met |= follow_rounded(*voyage(seed, *size), step)
+    assert met == ROUNDING_CASES, f"no voyage had {ROUNDING_CASES - met}"
+
+
+check_voyages_with_no_takes()
+check_awkward_voyages()
+check_cleanings()
+check_separate_grades()
+check_savings_on_100_ports()
+check_savings_against_known_costs()
+check_rounding()
