@@ -81,11 +81,15 @@ pub fn Logbook.departure(self, day: Size) -> List<Contents> {
       and result[tank].fuel == last_fuel(@voyage, @plan, tank, day + 1)
   }
 
-  evening = @mornings[day + 1]
-  List.filled_by(evening.size, tank => Contents {
-    ..evening[tank],
-    tons: evening[tank].tons + @plan.days[day][tank].burn,
-  })
+  List.filled_by(@voyage.tanks.size, tank => @departure_of(tank, day))
+}
+
+// One tank of the day's `departure`.
+pub fn Logbook.departure_of(self, tank: Size, day: Size) -> Contents {
+  require day < @sea_days.size, tank < @voyage.tanks.size
+
+  evening = @mornings[day + 1][tank]
+  Contents { ..evening, tons: evening.tons + @plan.days[day][tank].burn }
 }
 
 // The cleaning that a tank was given for its fill on a day, if it needed one.

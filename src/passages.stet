@@ -1,6 +1,6 @@
 // Sums up each leg of a logbook: which tanks it burns, and how near it comes to the reserve.
 import ./lists { positions }
-import ./logbook { Contents, Logbook }
+import ./logbook { Logbook }
 import ./plan { order_for, usable_after }
 import ./schedule { next_needed }
 import ./stocks { Stock }
@@ -113,9 +113,7 @@ fn add_draws(edit draws: List<Draw>, logbook: Logbook, day: Size) {
     tanks.count_of(tank) == if orders[tank].burn > 0 { 1 } else { 0 }
   }
 
-  aboard = logbook.departure(day)
-  in_turn =
-    tanks.sorted_by(tank => (current != tank, stock_on(logbook, tank, day, aboard[tank]).turn()))
+  in_turn = tanks.sorted_by(tank => (current != tank, stock_on(logbook, tank, day).turn()))
   prove in_turn.sum(tank => orders[tank].burn) == orders.sum(order => order.burn)
   prove every tank in 0..orders.size {
     in_turn.count_of(tank) == if orders[tank].burn > 0 { 1 } else { 0 }
@@ -137,8 +135,9 @@ fn add_draws(edit draws: List<Draw>, logbook: Logbook, day: Size) {
   }
 }
 
-// A tank as the day's burning begins, given what it then holds.
-fn stock_on(logbook: Logbook, tank: Size, day: Size, contents: Contents) -> Stock {
+// A tank as the day's burning begins.
+fn stock_on(logbook: Logbook, tank: Size, day: Size) -> Stock {
+  contents = logbook.departure_of(tank, day)
   empty_by = next_needed(logbook.voyage, logbook.plan, tank, contents.fuel?.grade, day + 1)
   Stock { tank, tons: contents.tons, fuel: contents.fuel, empty_by }
 }
