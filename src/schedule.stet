@@ -61,6 +61,7 @@ pub fn add_burns(edit plan: Plan, voyage: Voyage, sea_days: [SeaDay]) {
 
   for day, needs in sea_days {
     for tank in 0..stocks.size {
+      plan.days[day][tank].burn = 0
       fill = plan.days[day][tank].fill else continue
       fuel = voyage.offers[fill.offer].fuel()
       empty_by = next_needed(voyage, plan, tank, fuel.grade, day + 1)

@@ -32,15 +32,18 @@ pub fn starting_stocks(voyage: Voyage) -> List<Stock> {
 
 pub data Burn { tank: Size, tons: Tons }
 
-// Takes a day's tons from the usable tanks, in the usual order. Returns what each of those gave,
-// even if that's nothing.
+// Takes a day's tons from the usable tanks, in the usual order, and returns what each one gave.
 pub fn burn_day(edit stocks: [Stock], day: Int, needs: SeaDay) -> List<Burn> {
-  var usable = stocks.filter(stock => stock.is_usable(day, needs.grade)), left = needs.tons
-  usable.sort_by(stock => stock.turn())
-  usable.map(stock => {
+  var in_turn = stocks.filter(stock => stock.tons > 0 and stock.is_usable(day, needs.grade))
+  in_turn.sort_by(stock => stock.turn())
+  var burns = List<Burn>(), left = needs.tons
+  for stock in in_turn {
+    if left == 0 { break }
     tons = min(left, stock.tons)
     stocks[stock.tank].tons -= tons
     left -= tons
-    Burn { tank: stock.tank, tons }
-  })
+    burns.push(Burn { tank: stock.tank, tons })
+  }
+
+  burns
 }
