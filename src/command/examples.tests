@@ -1,4 +1,4 @@
-// The voyages in examples/.
+// The voyages in examples/, and what README.md shows of them.
 import server/scenarios { CommandResult }
 import /src/main { mistake, refuel }
 
@@ -6,6 +6,7 @@ with scenarios
 
 const singapore: Str = embed "../../examples/singapore-rotterdam.txt"
 const piraeus: Str = embed "../../examples/piraeus-rotterdam.txt"
+const readme: Str = embed "../../README.md"
 
 test "the Singapore example gets its cheapest plan" {
   stdout = """
@@ -47,6 +48,11 @@ test "the Singapore example gets its cheapest plan" {
 
     """
   expect refuel("-", singapore) == CommandResult { stdout }
+}
+
+test "README.md shows the Singapore example and its report just as they are" {
+  expect readme.contains("```text\n{singapore}```")
+  expect readme.contains("```text\n{refuel("-", singapore).stdout}```")
 }
 
 test "each delivery is rounded up, and the whole report follows" {
