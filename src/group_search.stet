@@ -8,10 +8,10 @@ import ./problem { Problem, Solution, keep_if_cheaper }
 import ./voyage { Voyage }
 
 // The two searches take turns, since a cheap plan from annealing lets the exact search skip more.
-// Each that runs on a turn gets the work divided by `divisor`, which adds up to just under all of
-// it. The turns start short and double, so that a small voyage ends early. Most are settled by the
-// exact search alone, so the rest wait for the second turn. There the plain way gives annealing a
-// plan to start from, unless the exact search has done better.
+// Each that runs on a turn gets the work divided by `divisor`, and that adds up to just under all
+// of it. The turns start short and double, so that a small voyage ends early. The exact search has
+// the first to itself, since that's enough for most small voyages. On the second, annealing starts
+// from the plain way, unless the exact search has done better.
 table Turn | divisor: Int | tries_plain_way: Bool | anneals: Bool {
   first    | 128          | false                 | false
   second   | 64           | true                  | true

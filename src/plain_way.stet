@@ -15,7 +15,8 @@ const deliveries_always_priced = 100
 const work_per_cubed_lot = 16
 
 // The plain way's tanks and offers, with the cheapest quantities, so it costs no more than filling
-// them to the brim. Returns none if it isn't safe, or if `work` is too little to price it.
+// them to the brim. It has no cleanings, since each tank is kept for a grade that needs none.
+// Returns none if it isn't safe, or if `work` is too little to price it.
 pub fn plain_solution(problem: Problem, work: Int) -> Solution? {
   layout = try plain_layout(problem)
   if not is_worth_pricing(problem, layout, work) { return none }
@@ -57,9 +58,8 @@ pub fn plain_layout(problem: Problem) -> Layout? {
   layout
 }
 
-// Each tank is kept for one grade that has to be bought, and that it takes with no cleaning, so the
-// plain way never pays for one. That's the grade that it starts with, or else the one that's needed
-// most.
+// Each tank is kept for one grade that has to be bought, and that it takes with no cleaning. That's
+// the one that it starts with, or else the one that's needed most.
 fn grade_for(problem: Problem, tank: Tank) -> Size? {
   held = tank.fuel?.grade
   fitting = problem.demands.filter(
